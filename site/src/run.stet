@@ -1,0 +1,86 @@
+// The facts about a run that hold whichever deal is struck: its seats, prices, discounts and costs.
+import ./money { Amount, Pounds, Rate, TicketAmount, percent_of, rounded, whole_rate }
+
+pub table Side | label: Str {
+  company      | "Company"
+  venue        | "Venue"
+}
+
+pub type Name = Text where it.size <= 240
+pub type Id = Int where 0 <= it <= 1_000_000
+pub type Seats = Int where 1 <= it <= 10_000
+pub type Shows = Int where 1 <= it <= 200
+
+// Some of the run's shows, such as its previews, and what a full-price ticket to one costs.
+pub data Price { name: Name, shows: Shows, ticket: TicketAmount }
+pub type Prices = List<Price> where 1 <= it.size <= 12
+
+// `take_up` is the part of all tickets that get this discount. No ticket gets two.
+pub data Discount { name: Name, off: Rate, take_up: Rate }
+
+pub type Discounts = List<Discount>
+  where it.size <= 12 and it.sum(discount => discount.take_up.units) <= whole_rate
+
+// A bill that one side pays itself. A deal may let that side recover it from the takings.
+pub data Cost { key id: Id, name: Name, side: Side, amount: Amount }
+
+pub type Costs = List<Cost>
+  where it.size <= 60 and every i in 0..it.size {
+    every j in 0..i { it[i].id != it[j].id }
+  }
+
+pub data Run {
+  title: Name = "",
+  seats: Seats,
+  prices: Prices,
+  discounts: Discounts = [],
+  costs: Costs = [],
+}
+
+pub fn Run.shows(self) -> Int { @prices.sum(price => price.shows) }
+
+pub fn Run.costs_of(self, side: Side) -> Pounds {
+  @costs.filter(cost => cost.side == side).sum(cost => cost.amount)
+}
+
+// What a run sells when every seat is filled. `face_value` is before discounts.
+pub data Sellout { tickets: Int, face_value: Pounds, takings: Pounds }
+  where tickets > 0 and takings >= 0
+
+pub fn Run.sellout(self) -> Sellout {
+  face_value = @prices.sum(price => price.ticket * price.shows) * @seats
+  Sellout {
+    tickets: @seats * @shows(),
+    face_value,
+    takings: face_value - given_away(face_value, @discounts),
+  }
+}
+
+// The discounts are rounded together. One at a time, they could come to more than the face value.
+fn given_away(face_value: Pounds, discounts: Discounts) -> Pounds {
+  whole = whole_rate * whole_rate
+  part = discounts.sum(discount => discount.off.units * discount.take_up.units)
+  Pounds.units(Int((i128(face_value.units) * part + whole / 2) / whole))
+}
+
+// What the box office has sold over the whole run.
+pub data Sales { tickets: Int, takings: Pounds } where tickets >= 0 and takings >= 0
+
+// A smaller audience has the same mix of prices and discounts as a sellout does.
+pub fn Sellout.sales(self, tickets: Int) -> Sales {
+  require tickets >= 0
+
+  Sales { tickets, takings: @scaled(@takings, tickets) }
+}
+
+// The part of a sellout's `amount` that comes from this many tickets.
+pub fn Sellout.scaled(self, amount: Pounds, tickets: Int) -> Pounds {
+  // Taking the whole pence for each ticket first keeps the product small.
+  (each, odd) = (amount.units / @tickets, amount.units % @tickets)
+  Pounds.units(each * tickets + rounded(odd * tickets, @tickets))
+}
+
+pub type Fullness = Int where 0 <= it <= 100
+
+// How many tickets fill this percentage of the seats.
+pub fn Sellout.tickets_at(self, fullness: Fullness) -> Int { rounded(@tickets * fullness, 100) }
