@@ -1,0 +1,61 @@
+// Applies a deal's terms, in order, to what the box office took.
+import ./deal { Term, Terms }
+import ./ledger { Ledger, Payment }
+import ./money { Pounds }
+import ./run { Cost, Costs, Sales }
+
+// What one term paid, and the ledger that the terms above it had left.
+pub data Line { term: Term, opening: Ledger, payment: Payment }
+
+pub data Settlement { sales: Sales, lines: List<Line>, closing: Ledger }
+
+// The ledger once each term has paid out of `pot`, from the first to the last.
+pub spec fn in_order(terms: [Term], costs: [Cost], sales: Sales, pot: Pounds) -> Ledger {
+  last = terms.last() else return Ledger { pot }
+  earlier = in_order(terms[..terms.size - 1], costs, sales, pot)
+  earlier.after(earlier.payment_for(last.clause, costs, sales))
+}
+
+pub fn settle(terms: Terms, costs: Costs, sales: Sales) -> Settlement {
+  // The venue, the company and outside fees account for every penny taken, and so do the lines.
+  claim result.closing.venue() + result.closing.company() + result.closing.fees == sales.takings
+  claim result.lines.sum(line => line.payment.amount.units) + result.closing.pot.units
+    == sales.takings.units
+
+  // The terms apply in order. Each is worked out from what those above it have left.
+  claim result.closing == in_order(terms, costs, sales, sales.takings)
+  claim result.lines.size == terms.size
+  claim every i, line in result.lines {
+    line.term == terms[i]
+      and line.opening == in_order(terms[..i], costs, sales, sales.takings)
+      and line.payment == line.opening.payment_for(terms[i].clause, costs, sales)
+  }
+
+  // No expense is recovered twice, or for more than it cost.
+  claim every cost in costs {
+    every i, line in result.lines {
+      if line.term.recovers(cost.id) {
+        line.payment.amount <= cost.amount
+          and every j in 0..i { not result.lines[j].term.recovers(cost.id) }
+      }
+    }
+  }
+
+  // The company's debt is just what the others get beyond the takings.
+  claim result.closing.debt()
+    == max(result.closing.venue() + result.closing.fees - sales.takings, 0)
+
+  // The venue never gets less than its guarantee, wherever that is in the order.
+  claim every term in terms {
+    if term.clause is :guarantee(guarantee) { result.closing.venue() >= guarantee.amount }
+  }
+
+  var ledger = Ledger { pot: sales.takings }, lines = List<Line>()
+  for term in terms {
+    payment = ledger.payment_for(term.clause, costs, sales)
+    lines.push(Line { term, opening: ledger, payment })
+    ledger = ledger.after(payment)
+  }
+
+  Settlement { sales, lines, closing: ledger }
+}
