@@ -2,7 +2,7 @@
 // the rest. Fees and the guarantee are due even from an empty pot, which is how a debt arises.
 import ./deal { Charge, Clause, Guarantee, Recovery }
 import ./money { Pounds, percent_of }
-import ./run { Cost, Sales }
+import ./run { Cost, Sales, Side }
 
 // `rent` is the greater of the guarantee and the percentage: whichever comes second only tops it
 // up. `venue_extras` is the rest of what the venue gets.
@@ -23,6 +23,13 @@ pub fn Ledger.venue(self) -> Pounds { @rent + @venue_extras }
 
 // It's negative if the company owes money.
 pub fn Ledger.company(self) -> Pounds { @company_costs + @pot }
+
+pub fn Ledger.paid_to(self, side: Side) -> Pounds {
+  match side {
+    :company => @company()
+    :venue => @venue()
+  }
+}
 
 // What the company has to find from its own pocket.
 pub fn Ledger.debt(self) -> Pounds { max(-@company(), 0) }

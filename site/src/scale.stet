@@ -11,14 +11,50 @@ pub data Scale { rate: Rate, steps: Steps = [] }
 
 // The venue's share of `base`. The bands are added up exactly, and then rounded once.
 pub fn Scale.share_of(self, base: Pounds) -> Pounds {
+  claim result.units == @exact_share(base.units)
   claim 0 <= result <= max(base, 0)
 
-  var rest = max(base.units, 0), total = 0
-  for step in reverse @steps {
-    band = max(rest - step.above.units, 0)
-    total += band * step.rate.units
-    rest -= band
-  }
+  Pounds.units(rounded(banded(@rate, @steps, max(base.units, 0)), whole_rate))
+}
 
-  Pounds.units(rounded(total + rest * @rate.units, whole_rate))
+// The sum of each band's pence times its rate, from the top band down.
+fn banded(first_rate: Rate, steps: [Step], pence: Int) -> Int {
+  require pence >= 0
+  claim 0 <= result <= pence * whole_rate
+  claim result == exact_bands(first_rate, steps, pence)
+
+  top = steps.last() else return pence * first_rate.units
+  below = min(pence, top.above.units)
+  (pence - below) * top.rate.units + banded(first_rate, steps[..steps.size - 1], below)
+}
+
+// The same sums for proofs, where they can't overflow.
+pub spec fn Scale.exact_share(self, pence: Int) -> Int {
+  (exact_bands(@rate, @steps, max(pence, 0)) + 5000).floor_div(10_000)
+}
+
+spec fn exact_bands(first_rate: Rate, steps: [Step], pence: Int) -> Int {
+  top = steps.last() else return pence * first_rate.units
+  lower = steps[..steps.size - 1]
+  if pence <= top.above.units { return exact_bands(first_rate, lower, pence) }
+  exact_bands(first_rate, lower, top.above.units) + (pence - top.above.units) * top.rate.units
+}
+
+// Crossing a step never hurts either side. Of any extra money, the venue gets from none to all.
+pub proof fn Scale.has_no_cliff(self, less: Int, more: Int) {
+  require less <= more
+  claim 0 <= @exact_share(more) - @exact_share(less) <= more - less
+
+  bands_have_no_cliff(@rate, @steps, max(less, 0), max(more, 0))
+}
+
+proof fn bands_have_no_cliff(first_rate: Rate, steps: [Step], less: Int, more: Int) {
+  require less <= more
+  claim 0
+    <= exact_bands(first_rate, steps, more) - exact_bands(first_rate, steps, less)
+    <= (more - less) * whole_rate
+
+  top = steps.last() else return
+  edge = top.above.units
+  bands_have_no_cliff(first_rate, steps[..steps.size - 1], min(less, edge), min(more, edge))
 }

@@ -1,4 +1,5 @@
 // Applies a deal's terms, in order, to what the box office took.
+import ./contract { after_term, books_of, in_order }
 import ./deal { Term, Terms }
 import ./ledger { Ledger, Payment }
 import ./money { Pounds }
@@ -9,13 +10,6 @@ pub data Line { term: Term, opening: Ledger, payment: Payment }
 
 pub data Settlement { sales: Sales, lines: List<Line>, closing: Ledger }
 
-// The ledger once each term has paid out of `pot`, from the first to the last.
-pub spec fn in_order(terms: [Term], costs: [Cost], sales: Sales, pot: Pounds) -> Ledger {
-  last = terms.last() else return Ledger { pot }
-  earlier = in_order(terms[..terms.size - 1], costs, sales, pot)
-  earlier.after(earlier.payment_for(last.clause, costs, sales))
-}
-
 pub fn settle(terms: Terms, costs: Costs, sales: Sales) -> Settlement {
   // The venue, the company and outside fees account for every penny taken, and so do the lines.
   claim result.closing.venue() + result.closing.company() + result.closing.fees == sales.takings
@@ -23,11 +17,11 @@ pub fn settle(terms: Terms, costs: Costs, sales: Sales) -> Settlement {
     == sales.takings.units
 
   // The terms apply in order. Each is worked out from what those above it have left.
-  claim result.closing == in_order(terms, costs, sales, sales.takings)
+  claim books_of(result.closing) == in_order(terms, costs, sales, sales.takings.units)
   claim result.lines.size == terms.size
   claim every i, line in result.lines {
     line.term == terms[i]
-      and line.opening == in_order(terms[..i], costs, sales, sales.takings)
+      and books_of(line.opening) == in_order(terms[..i], costs, sales, sales.takings.units)
       and line.payment == line.opening.payment_for(terms[i].clause, costs, sales)
   }
 
@@ -51,11 +45,28 @@ pub fn settle(terms: Terms, costs: Costs, sales: Sales) -> Settlement {
   }
 
   var ledger = Ledger { pot: sales.takings }, lines = List<Line>()
-  for term in terms {
+  for at, term in terms {
+    invariant ledger.rent >= 0 and ledger.venue_extras >= 0
+    invariant every done in terms[..at] {
+      if done.clause is :guarantee(guarantee) { ledger.venue() >= guarantee.amount }
+    }
+
     payment = ledger.payment_for(term.clause, costs, sales)
     lines.push(Line { term, opening: ledger, payment })
     ledger = ledger.after(payment)
   }
 
   Settlement { sales, lines, closing: ledger }
+}
+
+// The closing ledger without its lines, for charts and searches, which need thousands of them.
+pub fn pay_out(terms: [Term], costs: [Cost], sales: Sales, pot: Pounds) -> Ledger {
+  claim books_of(result) == in_order(terms, costs, sales, pot.units)
+
+  var ledger = Ledger { pot }
+  for term in terms {
+    ledger = ledger.after(ledger.payment_for(term.clause, costs, sales))
+  }
+
+  ledger
 }
