@@ -84,3 +84,5 @@ pub type Fullness = Int where 0 <= it <= 100
 
 // How many tickets fill this percentage of the seats.
 pub fn Sellout.tickets_at(self, fullness: Fullness) -> Int { rounded(@tickets * fullness, 100) }
+
+pub fn Sellout.sales_at(self, fullness: Fullness) -> Sales { @sales(@tickets_at(fullness)) }

@@ -70,3 +70,7 @@ pub fn pay_out(terms: [Term], costs: [Cost], sales: Sales, pot: Pounds) -> Ledge
 
   ledger
 }
+
+pub fn outcome(terms: [Term], costs: [Cost], sales: Sales) -> Ledger {
+  pay_out(terms, costs, sales, sales.takings)
+}
