@@ -1,0 +1,36 @@
+// How the page writes money, percentages and audiences.
+import ./rules/money { Percentage, Pounds, rounded }
+
+// "£1,250.00", for a statement whose pence line up.
+pub fn exact(amount: Pounds) -> Text {
+  pence = amount.units.abs()
+  "{if amount < 0 { "−" } else { "" }}£{(pence / 100).with_commas()}.{(pence % 100).zero_pad(2)}"
+}
+
+// "£1,250", with pence only if there are some.
+pub fn pounds(amount: Pounds) -> Text { exact(amount).replace(".00", "") }
+
+// To the nearest pound, unless that would show a gain or a loss as nothing.
+pub fn about(amount: Pounds) -> Text {
+  pounds(if amount.abs() < 1 { amount } else { Pounds(amount.to_int(:half_up)) })
+}
+
+pub fn percent(rate: Percentage) -> Text {
+  text = "{rate}"
+  "{text.strip_suffix(".00") else text.strip_suffix("0") else text}%"
+}
+
+pub fn ticket_count(tickets: Int) -> Text {
+  "{tickets.with_commas()} {if tickets == 1 { "ticket" } else { "tickets" }}"
+}
+
+// Only an empty house is 0% full, and only a sellout is 100%.
+pub fn percent_full(tickets: Int, capacity: Int) -> Int {
+  if tickets == 0 {
+    0
+  } else if tickets == capacity {
+    100
+  } else {
+    rounded(tickets * 100, capacity).clamp(1, 99)
+  }
+}

@@ -1,0 +1,34 @@
+// Opens the page on a plan with round numbers.
+import json
+import test_tabs { BrowserTab, open_blank_tab }
+import ./rules/deal { Clause }
+import ./rules/fixtures {
+  commission, guarantee, numbered, percentage, recovery, small_run, technician,
+}
+import ./rules/forecast { Forecast }
+import ./rules/plan { Deal, Plan }
+
+pub fn offer() -> List<Clause> {
+  [commission(5), guarantee(1800), recovery(technician), percentage(40)]
+}
+
+// Its first deal has these clauses, and its second is an even split. It expects half a house.
+pub fn small_plan(clauses: [Clause]) -> Plan {
+  Plan {
+    run: small_run(),
+    forecast: Forecast { worst: 50, likeliest: 50, best: 50 },
+    deals: [
+      Deal { id: 0, name: "Offer", terms: numbered(clauses) },
+      Deal { id: 1, name: "Halves", terms: numbered([percentage(50)]) },
+    ],
+  }
+}
+
+pub fn open_plan(plan: Plan) -> BrowserTab {
+  tab = open_blank_tab()
+  tab.store(:local, "plan", json.encode(plan))
+  tab.visit("/")
+  tab
+}
+
+pub fn open_deal(clauses: [Clause]) -> BrowserTab { open_plan(small_plan(clauses)) }
