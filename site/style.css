@@ -59,3 +59,34 @@ main { padding: 0 var(--gutter) 3rem }
   border-radius: 2px;
   vertical-align: middle;
 }
+
+.workspace { display: grid; grid-template-columns: minmax(0, 1fr); gap: 0.9rem; margin: 0; padding: 0 }
+
+.panel {
+  display: grid;
+  grid-template-columns: minmax(0, 1fr);
+  align-content: start;
+  gap: 0.8rem;
+  padding: 1rem 1.15rem;
+  border: 1px solid var(--border);
+  border-radius: 0.75rem;
+  background: var(--card);
+
+  > header { display: flex; flex-wrap: wrap; align-items: center; justify-content: space-between; gap: 0.5rem }
+  h2 { font-size: 1.25rem }
+  hgroup { gap: 0 }
+  hgroup p { margin: 0; font-size: 0.85rem; color: var(--muted-foreground) }
+}
+
+input[type="range"] { width: 100% }
+.loss { color: var(--debt) }
+.working { display: block; font-weight: 400; color: var(--muted-foreground) }
+
+.tag {
+  padding: 0.1rem 0.5rem;
+  border-radius: 1rem;
+  font-size: 0.75rem;
+  font-weight: 600;
+  color: color-mix(in srgb, var(--tone) 60%, var(--foreground));
+  background: color-mix(in srgb, var(--tone) 18%, var(--card));
+}

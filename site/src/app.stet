@@ -3,6 +3,7 @@ import widgets/tabs
 import ./desk
 import ./views/deal_bar { DealBar }
 import ./views/headlines { Headlines }
+import ./views/statement { Statement }
 
 view Page() {
   <div class="app">
@@ -11,6 +12,7 @@ view Page() {
       <DealBar/>
       <tabs.Panel id="deals" class="workspace">
         <Headlines/>
+        <Statement/>
       </tabs.Panel>
     </main>
   </div>

@@ -39,6 +39,8 @@ pub data Run {
 
 pub fn Run.shows(self) -> Int { @prices.sum(price => price.shows) }
 
+pub fn Run.cost(self, id: Id) -> Cost? { @costs.first_where(cost => cost.id == id) }
+
 pub fn Run.costs_of(self, side: Side) -> Pounds {
   @costs.filter(cost => cost.side == side).sum(cost => cost.amount)
 }

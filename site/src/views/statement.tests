@@ -1,0 +1,44 @@
+import test_tabs { css, open_tab }
+import ../page_helpers { offer, open_deal }
+
+with test_tabs
+
+const shares = ".shares dt + dd"
+
+test "a good run is settled line by line" {
+  tab = open_deal(offer())
+  tab.type("Audience", "800")
+  expect tab.is_visible("Offer · 800 tickets · 80% full")
+  expect tab.texts(css(".statement .amount"))
+    == ["£8,000.00", "£400.00", "£1,800.00", "£500.00", "£1,040.00", "£4,260.00"]
+  expect tab.texts(css(".statement .left"))
+    == ["£8,000.00", "£7,600.00", "£5,800.00", "£5,300.00", "£4,260.00", "£0.00"]
+  expect tab.texts(css(".statement .tag")) == ["Outside", "Venue", "Venue", "Venue", "Company"]
+  expect tab.is_visible("40%. On £7,100 that’s £2,840, less the £1,800 guarantee")
+  expect tab.texts(css(shares)) == ["£8,000.00", "£400.00", "£3,340.00", "£4,260.00"]
+  expect tab.texts(css(".after-costs"))
+    == ["£840.00 profit after costs", "£1,260.00 profit after costs"]
+  expect tab.count(css(".debt-notice")) == 0
+}
+
+test "a company that would owe money is told how much, until the ticket that clears it" {
+  tab = open_deal(offer())
+  tab.type("Audience", "100")
+  expect tab.texts(css(".debt-notice strong")) == ["The company owes £850.00."]
+  expect tab.texts(css(shares)) == ["£1,000.00", "£50.00", "£1,800.00", "−£850.00"]
+  expect tab.texts(css(".after-costs"))
+    == ["£700.00 loss after costs", "£3,850.00 loss after costs"]
+  expect tab.is_visible("Shortfall, charged to the company")
+  expect tab.is_visible("The money ran out, so £500 isn’t recovered")
+  tab.type("Audience", "189")
+  expect tab.texts(css(".debt-notice strong")) == ["The company owes £4.50."]
+  tab.type("Audience", "190")
+  expect tab.count(css(".debt-notice")) == 0
+}
+
+test "the settlement starts at the likeliest audience, and shows the discounts" {
+  // That's 60% of £40,440, less 15.5%.
+  tab = open_tab("/")
+  expect tab.is_visible("Venue’s offer · 1,728 tickets · 60% full")
+  expect tab.is_visible("£24,264.00 at full price, less £3,760.92 of discounts")
+}

@@ -1,0 +1,65 @@
+// How the page names a term, and explains what it paid.
+import ./numbers { percent, pounds, ticket_count }
+import ./rules/deal { Charge, Clause, Guarantee, Recovery }
+import ./rules/ledger { Ledger }
+import ./rules/run { Run, Sales }
+import ./rules/scale { Scale }
+import ./rules/settlement { Line }
+
+pub fn title_of(clause: Clause, run: Run) -> Text {
+  match clause {
+    :fee(fee) => fee.name
+    :guarantee(_) => "Guarantee"
+    :recovery(recovery) => "Recover {run.cost(recovery.cost)?.name else "an unlisted cost"}"
+    :percentage(_) => "Venue’s percentage"
+  }
+}
+
+// For example, "40%, then 30% above £20,000".
+pub fn describe_scale(scale: Scale) -> Text {
+  steps = scale.steps.map(step => ", then {percent(step.rate)} above {pounds(step.above)}")
+  "{percent(scale.rate)}{steps.join("")}"
+}
+
+// Shows a line's working, so that either side can check it.
+pub fn explain(line: Line, run: Run, sales: Sales) -> Text {
+  match line.term.clause {
+    :fee(fee) => explain_fee(fee.charge, line.opening, sales)
+    :guarantee(guarantee) => explain_guarantee(guarantee, line.opening)
+    :recovery(recovery) => explain_recovery(recovery, line, run)
+    :percentage(scale) => explain_percentage(scale, line.opening)
+  }
+}
+
+fn explain_fee(charge: Charge, opening: Ledger, sales: Sales) -> Text {
+  match charge {
+    :of_takings(rate) => "{percent(rate)} of the takings"
+    :of_remainder(rate) => "{percent(rate)} of the {pounds(max(opening.pot, 0))} left"
+    :per_ticket(amount) => "{pounds(amount)} each on {ticket_count(sales.tickets)}"
+    :flat(_) => "A flat fee"
+  }
+}
+
+fn explain_guarantee(guarantee: Guarantee, opening: Ledger) -> Text {
+  if guarantee.is_on_top or opening.rent == 0 { return "Due whatever the takings" }
+  if opening.rent >= guarantee.amount {
+    return "The percentage has already met the {pounds(guarantee.amount)}"
+  }
+
+  "Tops the percentage up to {pounds(guarantee.amount)}"
+}
+
+fn explain_recovery(recovery: Recovery, line: Line, run: Run) -> Text {
+  cost = run.cost(recovery.cost) else return "Nothing to recover"
+  if line.payment.amount == cost.amount { return "Recovered in full" }
+  reason = if recovery.cap == line.payment.amount { "Capped" } else { "The money ran out" }
+  "{reason}, so {pounds(cost.amount - line.payment.amount)} isn’t recovered"
+}
+
+fn explain_percentage(scale: Scale, opening: Ledger) -> Text {
+  share = scale.share_of(opening.shareable())
+  working = "{describe_scale(scale)}. On {pounds(opening.shareable())} that’s {pounds(share)}"
+  if opening.rent == 0 { return working }
+  if share <= opening.rent { return "{working}, which the guarantee has already covered" }
+  "{working}, less the {pounds(opening.rent)} guarantee"
+}
