@@ -1,6 +1,7 @@
 import icons { Icon }
 import widgets/tabs
 import ./desk
+import ./views/charts { Charts }
 import ./views/deal_bar { DealBar }
 import ./views/headlines { Headlines }
 import ./views/statement { Statement }
@@ -12,6 +13,7 @@ view Page() {
       <DealBar/>
       <tabs.Panel id="deals" class="workspace">
         <Headlines/>
+        <Charts/>
         <Statement/>
       </tabs.Panel>
     </main>

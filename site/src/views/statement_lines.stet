@@ -3,6 +3,7 @@ import fields
 import extra/data_table
 import ../desk
 import ../numbers { exact }
+import ../rules/deal { max_terms }
 import ../rules/ledger { Account }
 import ../rules/money { Pounds }
 import ../rules/run { Run }
@@ -66,6 +67,9 @@ fn closing_entry(pot: Pounds) -> Entry {
   Entry { id: "closing", item, payee: :company, amount: pot, left: 0 }
 }
 
+// A page has room for every term, and the opening and closing rows.
+const one_page = data_table.Query { page_size: max_terms + 2 }
+
 pub view StatementLines(settlement: Settlement) {
   live columns = [
     data_table.column("item", "Item", sortable: false, cell_class: "wrap"),
@@ -74,7 +78,7 @@ pub view StatementLines(settlement: Settlement) {
     data_table.column("left", "Left", sortable: false),
   ]
   live table =
-    data_table.table(entries(settlement, desk.run), entry => entry.id, @columns, is_paged: false)
+    data_table.table(entries(settlement, desk.run), entry => entry.id, @columns, query: one_page)
 
   <data_table.Table table={@table} label="Settlement lines">
     view cell(entry, field) {

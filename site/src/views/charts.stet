@@ -1,0 +1,163 @@
+// Each side's profit under every saved deal, from an empty house to a sellout.
+//
+// The lines are in an SVG of 100 by 100 that's stretched to fit. Words and dots are HTML, placed by
+// the same percentages, so they keep their size and shape on any screen.
+import ../axis { Axis }
+import ../desk
+import ../numbers { about }
+import ../rules/deal { Term }
+import ../rules/money { Pounds }
+import ../rules/plan { Deal, DealId }
+import ../rules/run { Run, Sales, Side }
+import ../rules/settlement { outcome }
+
+// `profits` has one for each percentage of the seats, from 0 to 100.
+data Curve { deal: DealId, profits: List<Pounds> }
+
+fn profit(terms: [Term], run: Run, side: Side, sales: Sales) -> Pounds {
+  outcome(terms, run.costs, sales).paid_to(side) - run.costs_of(side)
+}
+
+fn curve_of(deal: Deal, run: Run, side: Side) -> Curve {
+  sellout = run.sellout()
+  profits = List.filled_by(101, percent => profit(deal.terms, run, side, sellout.sales_at(percent)))
+  Curve { deal: deal.id, profits }
+}
+
+fn across(tickets: Int) -> F64 { F64(tickets) * 100.0 / F64(desk.sellout.tickets) }
+
+fn svg_points(depths: [F64]) -> Text {
+  var pairs = List<Text>()
+  for percent, depth in depths {
+    pairs.push("{across(desk.sellout.tickets_at(percent)).to_fixed(2)},{depth.to_fixed(2)}")
+  }
+
+  pairs.join(" ")
+}
+
+fn Curve.points(self, heights: Axis) -> Text {
+  svg_points(@profits.map(amount => heights.depth_of(amount)))
+}
+
+pub view Charts() {
+  <section class="panel" aria-label="Profit from an empty house to a sellout">
+    <div class="charts">
+      for side in Side.all { <Chart side={side}/> }
+    </div>
+    <p class="legend">
+      <span class="key-even">"Breaks even"</span>
+      <span class="key-debt">"Company owes money"</span>
+      <span class="key-forecast">"Forecast"</span>
+      <span class="end">"Press or drag on a chart to settle that audience."</span>
+    </p>
+  </section>
+}
+
+view Chart(side: Side) {
+  live curves = desk.current.deals.map(deal => curve_of(deal, desk.run, side))
+  live heights = Axis.covering(@curves.flat_map(curve => curve.profits))
+  live here = profit(desk.deal.terms, desk.run, side, desk.sales)
+
+  <figure class="chart-{side.name}">
+    <figcaption>
+      <h2>"{side.label}’s profit"</h2>
+      <small>"after {about(desk.run.costs_of(side))} of its own costs"</small>
+    </figcaption>
+    <Plot label="{side.label}’s profit by audience, under each saved deal">
+      <Grid heights={@heights}/>
+      if side == :company { <DebtZone/> }
+      <svg viewBox="0 0 100 100" preserveAspectRatio="none" aria-hidden="true">
+        <ForecastHill/>
+        // The chosen deal is drawn last, so that it's on top.
+        for curve in @curves.sorted_by(it => it.deal == desk.deal.id) key curve.deal {
+          <polyline
+            class="deal-{curve.deal}"
+            class.chosen={curve.deal == desk.deal.id}
+            points={curve.points(@heights)}
+          />
+        }
+      </svg>
+      <BreakEvenDot side={side} heights={@heights}/>
+      <Cursor amount={@here} heights={@heights}/>
+    </Plot>
+    <div class="audiences" aria-hidden="true">
+      for label in ["Empty", "25%", "Half full", "75%", "Sellout"] { <span>{label}</span> }
+    </div>
+  </figure>
+}
+
+view Plot(label: Str, children: view()) {
+  var is_dragging = false
+
+  fn pick(event: PointerEvent) {
+    capacity = desk.sellout.tickets
+    desk.pick_audience((event.x / event.width * F64(capacity)).round().to_int_clamped(0, capacity))
+  }
+
+  <div
+    class="plot deal-{desk.deal.id}"
+    role="img"
+    aria-label={label}
+    on.pointerdown={
+      @is_dragging = event.button == 0
+      if @is_dragging { pick(event) }
+    }
+    on.pointermove={if @is_dragging { pick(event) }}
+    on.pointerup={@is_dragging = false}
+    on.pointercancel={@is_dragging = false}
+  >
+    children()
+  </div>
+}
+
+view Grid(heights: Axis) {
+  for i, tick in heights.ticks() key i {
+    <div class="tick" class.zero={tick == 0} style.top="{heights.depth_of(tick)}%">
+      <span>{heights.label(tick)}</span>
+    </div>
+  }
+}
+
+view DebtZone() {
+  edge = desk.turning_points.out_of_debt else desk.sellout.tickets
+
+  if edge > 0 {
+    <div class="debt-zone" style.width="{across(edge)}%"><span>"In debt"</span></div>
+  }
+}
+
+const hill_height = 16.0
+
+view ForecastHill() {
+  forecast = desk.current.forecast
+  peak = F64(forecast.odds(forecast.likeliest))
+  depths =
+    List.filled_by(101, fullness => 100.0 - hill_height * F64(forecast.odds(fullness)) / peak)
+
+  <polygon points="0,100 {svg_points(depths)} 100,100"/>
+}
+
+view BreakEvenDot(side: Side, heights: Axis) {
+  needed = if side == :company {
+    desk.turning_points.company_even
+  } else {
+    desk.turning_points.venue_even
+  }
+
+  tickets = needed else return
+
+  // A side that's covered by an empty house never crosses the line.
+  if tickets > 0 {
+    <div class="even" style.left="{across(tickets)}%" style.top="{heights.depth_of(0)}%"></div>
+  }
+}
+
+view Cursor(amount: Pounds, heights: Axis) {
+  <div
+    class="cursor"
+    class.flipped={across(desk.audience) < 30.0}
+    style.left="{across(desk.audience)}%"
+  >
+    <div class="dot" style.top="{heights.depth_of(amount)}%"><b>{about(amount)}</b></div>
+  </div>
+}

@@ -1,0 +1,49 @@
+import test_tabs { BrowserTab, css }
+import ../page_helpers { offer, open_deal }
+
+with test_tabs
+
+// A line's points for an empty house, a half-full one and a sellout.
+fn landmarks(tab: BrowserTab, selector: Str) -> List<Text> {
+  text = tab.attribute(css(selector), "points") else panic("a line has points")
+  all = text.split(' ').list()
+  [all[0], all[50], all[100]]
+}
+
+test "each deal is drawn for each side" {
+  // A unit of height is £100 for the company, and £60 for the venue.
+  tab = open_deal(offer())
+  expect tab.texts(css(".chart-venue .tick span"))
+    == ["−£3k", "−£2k", "−£1k", "£0", "£1k", "£2k", "£3k"]
+  expect tab.texts(css(".chart-company .tick span")) == ["−£6k", "−£4k", "−£2k", "£0", "£2k", "£4k"]
+  expect landmarks(tab, ".chart-company .chosen") == ["0.00,88.00", "50.00,45.50", "100.00,16.00"]
+  expect landmarks(tab, ".chart-venue .chosen") == ["0.00,61.67", "50.00,53.33", "100.00,23.33"]
+  expect landmarks(tab, ".chart-company polyline.deal-1")
+    == ["0.00,70.00", "50.00,45.00", "100.00,20.00"]
+  expect landmarks(tab, ".chart-venue polyline.deal-1")
+    == ["0.00,91.67", "50.00,50.00", "100.00,8.33"]
+}
+
+test "the marks are those of the chosen deal" {
+  tab = open_deal(offer())
+  expect tab.attribute(css(".debt-zone"), "style") == "width: 19%;"
+  tab.click(css("[role=tab]", text: "Halves"))
+  expect tab.count(css(".debt-zone")) == 0
+  expect tab.attribute(css(".chart-company .even"), "style") == "top: 40%; left: 60%;"
+  expect tab.attribute(css(".chart-venue .even"), "style") == "top: 50%; left: 50%;"
+}
+
+test "dragging settles an audience, stops at a sellout, and ends when it's let go" {
+  tab = open_deal(offer())
+  plot = css(".chart-company .plot")
+  width = tab.bounding_box(plot).width
+  expect tab.texts(css(".cursor b")) == ["−£550", "−£200"]
+  tab.point_at(plot, width / 4.0, 40.0)
+  tab.pointer_down()
+  expect tab.has_text(css(".statement hgroup"), "· 25% full")
+  tab.point_at(plot, width + 15.0, 40.0)
+  tab.pointer_up()
+  tab.point_at(plot, 10.0, 40.0)
+  expect tab.is_visible("Offer · 1,000 tickets · 100% full")
+  expect tab.texts(css(".cursor b")) == ["£2,400", "£1,600"]
+}
