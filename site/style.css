@@ -60,7 +60,13 @@ main { padding: 0 var(--gutter) 3rem }
   vertical-align: middle;
 }
 
-.workspace { display: grid; grid-template-columns: minmax(0, 1fr); gap: 0.9rem; margin: 0; padding: 0 }
+.workspace, .overview, .details { display: grid; grid-template-columns: minmax(0, 1fr); align-content: start; gap: 0.9rem; margin: 0; padding: 0 }
+
+/* On a wide screen, the editor stays in view beside whatever it's changing. */
+@media screen and (width >= 66rem) {
+  .workspace { grid-template: "editor overview" "editor details" 1fr / 25.5rem minmax(0, 1fr) }
+  .editor { grid-area: editor; align-self: start; position: sticky; top: 0.75rem; max-height: calc(100dvh - 1.5rem); overflow-y: auto }
+}
 
 .panel {
   display: grid;
@@ -73,7 +79,7 @@ main { padding: 0 var(--gutter) 3rem }
   background: var(--card);
 
   > header { display: flex; flex-wrap: wrap; align-items: center; justify-content: space-between; gap: 0.5rem }
-  h2 { font-size: 1.25rem }
+  h2 { font: 700 1.3rem/1.3 var(--font-heading) }
   hgroup { gap: 0 }
   hgroup p { margin: 0; font-size: 0.85rem; color: var(--muted-foreground) }
 }
@@ -90,3 +96,17 @@ input[type="range"] { width: 100% }
   color: color-mix(in srgb, var(--tone) 60%, var(--foreground));
   background: color-mix(in srgb, var(--tone) 18%, var(--card));
 }
+
+.editor-body { display: grid; grid-template-columns: minmax(0, 1fr); gap: 1rem; margin: 0; padding: 0; font-size: 0.9rem }
+.editor h3 { font: 700 0.95rem var(--font-sans); color: var(--foreground) }
+.hint { font-size: 0.8rem; color: var(--muted-foreground) }
+.summary { padding: 0.7rem 0.9rem; border-radius: var(--radius); background: var(--paper) }
+.house { display: grid; grid-template-columns: minmax(0, 1fr) 5rem; gap: 0.4rem }
+.entries { display: grid; gap: 0.35rem }
+.entry { display: grid; grid-template-columns: minmax(0, 1fr) var(--figures, 4.4rem 4.8rem) 1.8rem; align-items: center; gap: 0.35rem }
+.headings { align-items: baseline; font-size: 0.75rem; color: var(--muted-foreground) }
+.headings span { text-align: right }
+.add { justify-self: start; color: var(--primary-text) }
+.name-field { width: 100%; min-width: 0; padding-inline: 0.5rem; text-overflow: ellipsis }
+.number-field { gap: 0.15rem; min-width: 0; padding-inline: 0.5rem }
+.number-field input { width: 100%; min-width: 0; padding-inline: 0; text-align: right }

@@ -1,33 +1,49 @@
-import icons { Icon }
+// Compares the deals that a fringe venue and a visiting company might strike.
+import widgets/shortcuts
 import widgets/tabs
+import widgets/toasts
+import widgets/tooltips
 import ./desk
 import ./views/charts { Charts }
 import ./views/deal_bar { DealBar }
+import ./views/editor { Editor }
 import ./views/headlines { Headlines }
+import ./views/masthead { Masthead }
 import ./views/statement { Statement }
 
+type Shortcut = undo | redo
+
+const commands = [
+  shortcuts.Command { id: Shortcut.undo, label: "Undo", keys: "mod+z" },
+  shortcuts.Command { id: Shortcut.redo, label: "Redo", keys: "mod+shift+z" },
+]
+
 view Page() {
-  <div class="app">
+  var listener = shortcuts.Listener()
+
+  fn press(key: KeyEvent) {
+    match @listener.press(key, commands) else return {
+      :undo => desk.step_back()
+      :redo => desk.step_forward()
+    }
+  }
+
+  <div class="app" on.keydown={press(event)}>
     <Masthead/>
     <main>
+      if desk.is_unreadable {
+        <p class="alert warning" role="alert">
+          "What this browser had saved couldn’t be read, so this is the sample."
+        </p>
+      }
       <DealBar/>
       <tabs.Panel id="deals" class="workspace">
-        <Headlines/>
-        <Charts/>
-        <Statement/>
+        <div class="overview"><Headlines/><Charts/></div>
+        <Editor/>
+        <div class="details"><Statement/></div>
       </tabs.Panel>
     </main>
+    <toasts.ToastList/>
+    <tooltips.Tooltips/>
   </div>
-}
-
-view Masthead() {
-  <header class="masthead dark">
-    <Icon name={icons.drama}/>
-    <hgroup>
-      <h1>"Box Office Deal Comparer"</h1>
-      <p>
-        "{desk.run.title} · {desk.run.seats.with_noun("seat", "seats")} · {desk.run.shows().with_noun("show", "shows")}"
-      </p>
-    </hgroup>
-  </header>
 }

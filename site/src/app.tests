@@ -1,4 +1,5 @@
 import test_tabs { css, open_tab }
+import ./page_helpers { enter }
 
 with test_tabs
 
@@ -7,4 +8,36 @@ test "a first visit opens on a sample negotiation" {
   expect tab.is_visible("The Last Tram to Leith · 120 seats · 24 shows")
   expect tab.texts(css(".deal-bar [role=tab]"))
     == ["Venue’s offer", "Company’s counter", "Flat hire"]
+}
+
+test "a change can be undone and redone, and outlasts a reload" {
+  tab = open_tab("/")
+  tab.click("House")
+  enter(tab, "Show", "Hamlet")
+  enter(tab, "Seats", "60")
+  tab.click("Undo")
+  expect tab.is_visible("Hamlet · 120 seats · 24 shows")
+  tab.press("ctrl+z")
+  expect tab.is_disabled("Undo")
+  tab.click("Redo")
+  tab.press("ctrl+shift+z")
+  tab.reload()
+  expect tab.is_visible("Hamlet · 60 seats · 24 shows")
+}
+
+test "two tabs keep each other's changes, even with a field half typed" {
+  (first, second) = (open_tab("/"), open_tab("/"))
+  for tab in [first, second] { tab.click("House") }
+  first.type(css(".house .name-field"), "Hamlet")
+  enter(second, "Seats", "60")
+  first.press("enter")
+  for tab in [first, second] { expect tab.is_visible("Hamlet · 60 seats · 24 shows") }
+  expect second.is_disabled("Undo")
+}
+
+test "a saved plan that can't be read is reported" {
+  tab = open_tab("/")
+  tab.store(:local, "plan", `{"run": 1}`)
+  tab.reload()
+  expect tab.is_visible("What this browser had saved couldn’t be read, so this is the sample.")
 }

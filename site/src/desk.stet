@@ -1,11 +1,15 @@
 // The page's state: the saved plan, and which part of it is being looked at.
 import storage
+import extra/undo { History }
 import ./rules/break_even { milestones }
 import ./rules/money { rounded }
-import ./rules/plan { DealId }
+import ./rules/plan { DealId, Plan }
 import ./sample { sample_plan }
 
-live saved = storage.slot("plan", sample_plan)
+var history = History<Plan>.new(max_steps: 200)
+
+// Undo would erase another tab's work, so a change from there clears the history.
+live saved = storage.slot("plan", sample_plan, on.outside_change: @history.clear())
 var chosen_id: DealId = 0
 
 pub live current = @saved.value
@@ -30,3 +34,27 @@ pub live audience = if @picked is some((tickets, capacity)) {
 pub live sales = @sellout.sales(@audience)
 
 pub fn pick_audience(tickets: Int) { @picked = (tickets, @sellout.tickets) }
+
+pub live can_undo = @history.can_undo()
+pub live can_redo = @history.can_redo()
+pub live is_unreadable = @saved.is_unreadable
+
+// Every change to the plan goes through here, to be saved and to become a step that can be undone.
+pub fn change(make_change: fn(edit Plan)) {
+  @saved.read_again()
+  var next = copy @current
+  make_change(edit next)
+  if next == @current { return }
+  @history.record(@current)
+  @saved.set(next)
+}
+
+pub fn step_back() {
+  var shown = copy @current
+  if @history.undo(edit shown) { @saved.set(shown) }
+}
+
+pub fn step_forward() {
+  var shown = copy @current
+  if @history.redo(edit shown) { @saved.set(shown) }
+}

@@ -34,3 +34,17 @@ pub fn percent_full(tickets: Int, capacity: Int) -> Int {
     rounded(tickets * 100, capacity).clamp(1, 99)
   }
 }
+
+// Reads a number as it's typed, such as "£4,500.50" or "12.5%", in hundredths. A comma has to mark
+// thousands, so that "12,50" is refused and isn't taken for 1,250.
+pub fn read_hundredths(typed: Str) -> Int? {
+  text = typed.trim()
+  number = (text.strip_prefix("£") else text.strip_suffix("%") else text).trim()
+  (whole, fraction) = number.cut('.')
+  groups = whole.split(',').list()
+  if not number.bytes.any(byte => byte.is_digit()) or groups[1..].any(group => group.size != 3) {
+    return none
+  }
+
+  Pounds.read("0{groups.join("")}.{(fraction else "").pad_end(2, '0')}")?.units
+}

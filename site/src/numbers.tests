@@ -4,3 +4,16 @@ expect about(1249.50) == "£1,250" and about(-7.49) == "−£7" and about(-0.20)
 expect percent(40) == "40%" and percent(4.80) == "4.8%" and percent(0.05) == "0.05%"
 expect ticket_count(1) == "1 ticket" and ticket_count(2880) == "2,880 tickets"
 expect [0, 1, 505, 999, 1000].map(tickets => percent_full(tickets, 1000)) == [0, 1, 51, 99, 100]
+
+expect read_hundredths(" £4,500.5 ") == 450_050 and read_hundredths("12.5 %") == 1250
+expect read_hundredths(".2") == 20 and read_hundredths("7.") == 700
+
+test "what isn't plainly a number is refused" {
+  expect read_hundredths(each("", "£", ".", "12,50", "-5", "1.005", "1e3", "1.2.3", "9".repeat(30)))
+    is none
+}
+
+test "what the page writes reads back" (pence: u32) {
+  expect read_hundredths(pounds(Pounds.units(pence))) == Int(pence)
+  expect read_hundredths(percent(Percentage.units(pence))) == Int(pence)
+}

@@ -1,6 +1,6 @@
 // Opens the page on a plan with round numbers.
 import json
-import test_tabs { BrowserTab, open_blank_tab }
+import test_tabs { BrowserTab, css, open_blank_tab, role }
 import ./rules/deal { Clause }
 import ./rules/fixtures {
   commission, guarantee, numbered, percentage, recovery, small_run, technician,
@@ -32,3 +32,11 @@ pub fn open_plan(plan: Plan) -> BrowserTab {
 }
 
 pub fn open_deal(clauses: [Clause]) -> BrowserTab { open_plan(small_plan(clauses)) }
+
+pub fn enter(tab: BrowserTab, field: Str, text: Str) {
+  tab.type(role(:field, field), text)
+  tab.press("enter")
+}
+
+// The takings, and what goes to outside fees, the venue and the company.
+pub fn shares(tab: BrowserTab) -> List<Text> { tab.texts(css(".shares dt + dd")) }

@@ -3,11 +3,14 @@
 pub type Pounds = Decimal(2)
 pub type Percentage = Decimal(2)
 
+pub const max_amount: Pounds = 10_000_000
+pub const max_ticket_amount: Pounds = 1000
+
 // A sum that someone can enter.
-pub type Amount = Pounds where 0 <= it <= 10_000_000
+pub type Amount = Pounds where 0 <= it <= max_amount
 
 // A sum that's paid or charged for one ticket.
-pub type TicketAmount = Pounds where 0 <= it <= 1000
+pub type TicketAmount = Pounds where 0 <= it <= max_ticket_amount
 
 pub type Rate = Percentage where 0 <= it <= 100
 

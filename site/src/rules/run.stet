@@ -6,26 +6,33 @@ pub table Side | label: Str {
   venue        | "Venue"
 }
 
+// These are far beyond any fringe run. They keep the sums within an Int.
+pub const max_seats = 10_000
+pub const max_shows = 200
+pub const max_prices = 12
+pub const max_discounts = 12
+pub const max_costs = 60
+
 pub type Name = Text where it.size <= 240
 pub type Id = Int where 0 <= it <= 1_000_000
-pub type Seats = Int where 1 <= it <= 10_000
-pub type Shows = Int where 1 <= it <= 200
+pub type Seats = Int where 1 <= it <= max_seats
+pub type Shows = Int where 1 <= it <= max_shows
 
 // Some of the run's shows, such as its previews, and what a full-price ticket to one costs.
 pub data Price { name: Name, shows: Shows, ticket: TicketAmount }
-pub type Prices = List<Price> where 1 <= it.size <= 12
+pub type Prices = List<Price> where 1 <= it.size <= max_prices
 
 // `take_up` is the part of all tickets that get this discount. No ticket gets two.
 pub data Discount { name: Name, off: Rate, take_up: Rate }
 
 pub type Discounts = List<Discount>
-  where it.size <= 12 and it.sum(discount => discount.take_up.units) <= whole_rate
+  where it.size <= max_discounts and it.sum(discount => discount.take_up.units) <= whole_rate
 
 // A bill that one side pays itself. A deal may let that side recover it from the takings.
 pub data Cost { key id: Id, name: Name, side: Side, amount: Amount }
 
 pub type Costs = List<Cost>
-  where it.size <= 60 and every i in 0..it.size {
+  where it.size <= max_costs and every i in 0..it.size {
     every j in 0..i { it[i].id != it[j].id }
   }
 

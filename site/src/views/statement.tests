@@ -1,9 +1,7 @@
 import test_tabs { css, open_tab }
-import ../page_helpers { offer, open_deal }
+import ../page_helpers { offer, open_deal, shares }
 
 with test_tabs
-
-const shares = ".shares dt + dd"
 
 test "a good run is settled line by line" {
   tab = open_deal(offer())
@@ -15,7 +13,7 @@ test "a good run is settled line by line" {
     == ["£8,000.00", "£7,600.00", "£5,800.00", "£5,300.00", "£4,260.00", "£0.00"]
   expect tab.texts(css(".statement .tag")) == ["Outside", "Venue", "Venue", "Venue", "Company"]
   expect tab.is_visible("40%. On £7,100 that’s £2,840, less the £1,800 guarantee")
-  expect tab.texts(css(shares)) == ["£8,000.00", "£400.00", "£3,340.00", "£4,260.00"]
+  expect shares(tab) == ["£8,000.00", "£400.00", "£3,340.00", "£4,260.00"]
   expect tab.texts(css(".after-costs"))
     == ["£840.00 profit after costs", "£1,260.00 profit after costs"]
   expect tab.count(css(".debt-notice")) == 0
@@ -25,7 +23,7 @@ test "a company that would owe money is told how much, until the ticket that cle
   tab = open_deal(offer())
   tab.type("Audience", "100")
   expect tab.texts(css(".debt-notice strong")) == ["The company owes £850.00."]
-  expect tab.texts(css(shares)) == ["£1,000.00", "£50.00", "£1,800.00", "−£850.00"]
+  expect shares(tab) == ["£1,000.00", "£50.00", "£1,800.00", "−£850.00"]
   expect tab.texts(css(".after-costs"))
     == ["£700.00 loss after costs", "£3,850.00 loss after costs"]
   expect tab.is_visible("Shortfall, charged to the company")

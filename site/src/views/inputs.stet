@@ -1,0 +1,97 @@
+// The editors' fields. Each reports a value when it's left or Enter is pressed. One that's given
+// something it can't take says why, and goes back to what it held.
+import icons { Icon }
+import widgets/toasts
+import ../numbers { percent, pounds, read_hundredths }
+import ../rules/money { Percentage, Pounds, Rate, max_amount, whole_rate }
+import ../rules/run { Name }
+
+pub fn refuse(reason: Str) { toasts.show(reason, kind: :error) }
+
+pub view MoneyField(label: Str, amount: Pounds, most: Pounds = max_amount, on.set: Pounds) {
+  fn enter(typed: Str) {
+    if read_hundredths(typed) is some(pence) and pence <= most.units {
+      return on.set(Pounds.units(pence))
+    }
+
+    refuse("{label} has to be in pounds and pence, from £0 to {pounds(most)}.")
+  }
+
+  <NumberField
+    label={label}
+    text={pounds(amount).replace("£", "")}
+    prefix="£"
+    on.enter={enter(value)}
+  />
+}
+
+pub view RateField(label: Str, rate: Rate, on.set: Rate) {
+  fn enter(typed: Str) {
+    if read_hundredths(typed) is some(units) and units <= whole_rate {
+      return on.set(Percentage.units(units))
+    }
+
+    refuse("{label} has to be from 0% to 100%, with at most two decimals.")
+  }
+
+  <NumberField
+    label={label}
+    text={percent(rate).replace("%", "")}
+    suffix="%"
+    on.enter={enter(value)}
+  />
+}
+
+pub view CountField(label: Str, count: Int, least: Int = 1, most: Int, on.set: Int) {
+  fn enter(typed: Str) {
+    if read_hundredths(typed) is some(units) and units % 100 == 0 and least <= units / 100 <= most {
+      return on.set(units / 100)
+    }
+
+    refuse("{label} has to be a whole number from {least} to {most.with_commas()}.")
+  }
+
+  <NumberField label={label} text={count.with_commas()} on.enter={enter(value)}/>
+}
+
+view NumberField(label: Str, text: Text, prefix: Str = "", suffix: Str = "", on.enter: Text) {
+  <span class="input number-field" class.money={prefix != ""}>
+    {prefix}
+    <input
+      inputmode="decimal"
+      autocomplete="off"
+      aria-label={label}
+      value={text}
+      on.change={on.enter(value)}
+    />
+    {suffix}
+  </span>
+}
+
+pub view NameField(label: Str, name: Text, on.set: Name, ...input) {
+  fn enter(typed: Str) {
+    if Name.of(typed.trim()) is some(new_name) and not new_name.is_empty() {
+      return on.set(new_name)
+    }
+
+    refuse("{label} has to have from 1 to 60 characters.")
+  }
+
+  <input
+    class="name-field"
+    maxlength="60"
+    autocomplete="off"
+    aria-label={label}
+    value={name}
+    on.change={enter(value)}
+    ...
+  />
+}
+
+pub view RemoveButton(what: Str, ...button) {
+  <button class="ghost icon small" aria-label="Remove {what}" ...><Icon name={icons.x}/></button>
+}
+
+pub view AddButton(label: Str, ...button) {
+  <button class="ghost small add" ...><Icon name={icons.plus}/>{label}</button>
+}
