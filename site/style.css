@@ -110,3 +110,5 @@ input[type="range"] { width: 100% }
 .name-field { width: 100%; min-width: 0; padding-inline: 0.5rem; text-overflow: ellipsis }
 .number-field { gap: 0.15rem; min-width: 0; padding-inline: 0.5rem }
 .number-field input { width: 100%; min-width: 0; padding-inline: 0; text-align: right }
+.costs { --figures: 7rem }
+.total { padding-right: 0.55rem; font-size: 0.95rem; font-weight: 700; color: var(--foreground) }

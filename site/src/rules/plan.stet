@@ -2,7 +2,7 @@
 import json { Json }
 import ./deal { Terms }
 import ./forecast { Forecast }
-import ./run { Name, Run }
+import ./run { Cost, Id, Name, Run, Side }
 
 // There's a colour for each id, and more lines than this would crowd the chart.
 pub const max_deals = 6
@@ -17,3 +17,29 @@ pub type Deals = List<Deal>
 
 pub data Plan { run: Run, forecast: Forecast, deals: Deals }
 pub Plan is Json
+
+// The smallest id that isn't taken.
+pub fn free_id(taken: [Int]) -> Int {
+  claim not taken.has(result)
+
+  var id = 0
+  while taken.has(id) { id += 1 }
+
+  id
+}
+
+pub fn Plan.add_cost(edit self, side: Side) {
+  id = free_id(@run.costs.map(cost => Int(cost.id)))
+  @run.costs = @run.costs + [Cost { id, name: "Cost {id + 1}", side, amount: 0 }]
+}
+
+pub fn Plan.replace_cost(edit self, new_cost: Cost) {
+  @run.costs = @run.costs.map(cost => if cost.id == new_cost.id { new_cost } else { cost })
+}
+
+// Its recoveries go with it. Otherwise they would attach to the next cost that's given its id.
+pub fn Plan.remove_cost(edit self, id: Id) {
+  @run.costs = @run.costs.filter(cost => cost.id != id)
+  @deals =
+    @deals.map(deal => Deal { ..deal, terms: deal.terms.filter(term => not term.recovers(id)) })
+}

@@ -1,9 +1,11 @@
 // The panel in which everything is entered.
 import widgets/tabs
+import ./costs_editor { CostsEditor }
 import ./house_editor { HouseEditor }
 
 table Part | label: Str {
   house    | "House"
+  costs    | "Costs"
 }
 
 pub view Editor() {
@@ -22,6 +24,7 @@ pub view Editor() {
     <tabs.Panel id="editor" class="editor-body">
       match @part {
         :house => <HouseEditor/>
+        :costs => <CostsEditor/>
       }
     </tabs.Panel>
   </section>
