@@ -8,6 +8,9 @@ import ./sample { sample_plan }
 
 var history = History<Plan>.new(max_steps: 200)
 
+// The slider that made the latest change, if one did.
+var last_slider: Text? = none
+
 // Undo would erase another tab's work, so a change from there clears the history.
 live saved = storage.slot("plan", sample_plan, on.outside_change: @history.clear())
 var chosen_id: DealId = 0
@@ -40,12 +43,15 @@ pub live can_redo = @history.can_redo()
 pub live is_unreadable = @saved.is_unreadable
 
 // Every change to the plan goes through here, to be saved and to become a step that can be undone.
-pub fn change(make_change: fn(edit Plan)) {
+// Changes that come from one slider, one after another, are a single step.
+pub fn change(make_change: fn(edit Plan), slider: Text? = none) {
   @saved.read_again()
   var next = copy @current
   make_change(edit next)
   if next == @current { return }
-  @history.record(@current)
+  is_same_step = slider is not none and slider == @last_slider and @can_undo and not @can_redo
+  if not is_same_step { @history.record(@current) }
+  @last_slider = slider
   @saved.set(next)
 }
 

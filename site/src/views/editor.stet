@@ -1,11 +1,13 @@
 // The panel in which everything is entered.
 import widgets/tabs
 import ./costs_editor { CostsEditor }
+import ./forecast_editor { ForecastEditor }
 import ./house_editor { HouseEditor }
 
 table Part | label: Str {
   house    | "House"
   costs    | "Costs"
+  forecast | "Forecast"
 }
 
 pub view Editor() {
@@ -25,6 +27,7 @@ pub view Editor() {
       match @part {
         :house => <HouseEditor/>
         :costs => <CostsEditor/>
+        :forecast => <ForecastEditor/>
       }
     </tabs.Panel>
   </section>
