@@ -112,3 +112,7 @@ input[type="range"] { width: 100% }
 .number-field input { width: 100%; min-width: 0; padding-inline: 0; text-align: right }
 .costs { --figures: 7rem }
 .total { padding-right: 0.55rem; font-size: 0.95rem; font-weight: 700; color: var(--foreground) }
+
+.term { flex: 1; min-width: 0; display: grid; grid-template-columns: minmax(0, 1fr); gap: 0.35rem }
+.term header { display: flex; align-items: center; justify-content: space-between }
+.term h3 { overflow-wrap: anywhere; color: color-mix(in srgb, var(--tone) 60%, var(--foreground)) }

@@ -3,7 +3,7 @@ import storage
 import extra/undo { History }
 import ./rules/break_even { milestones }
 import ./rules/money { rounded }
-import ./rules/plan { DealId, Plan }
+import ./rules/plan { Deal, DealId, Plan }
 import ./sample { sample_plan }
 
 var history = History<Plan>.new(max_steps: 200)
@@ -53,6 +53,12 @@ pub fn change(make_change: fn(edit Plan), slider: Text? = none) {
   if not is_same_step { @history.record(@current) }
   @last_slider = slider
   @saved.set(next)
+}
+
+pub fn change_deal(make_change: fn(edit Deal), slider: Text? = none) {
+  var next = copy @deal
+  make_change(edit next)
+  change(plan => plan.replace_deal(next), slider: slider)
 }
 
 pub fn step_back() {

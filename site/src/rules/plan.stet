@@ -1,6 +1,6 @@
 // Everything that's saved: the run, its forecast, and the deals that are being compared.
 import json { Json }
-import ./deal { Terms }
+import ./deal { Clause, Term, Terms, max_terms, repeats }
 import ./forecast { Forecast }
 import ./run { Cost, Id, Name, Run, Side }
 
@@ -43,3 +43,28 @@ pub fn Plan.remove_cost(edit self, id: Id) {
   @deals =
     @deals.map(deal => Deal { ..deal, terms: deal.terms.filter(term => not term.recovers(id)) })
 }
+
+pub fn Plan.replace_deal(edit self, new_deal: Deal) {
+  @deals = @deals.map(deal => if deal.id == new_deal.id { new_deal } else { deal })
+}
+
+pub fn Deal.can_take(self, clause: Clause) -> Bool {
+  @terms.size < max_terms and not @terms.any(term => repeats(term.clause, clause))
+}
+
+table usual_place(clause: Clause) -> Int {
+  :fee(_)        => 1
+  :guarantee(_)  => 2
+  :recovery(_)   => 3
+  :percentage(_) => 4
+}
+
+// A new term goes where its kind usually does, and can be moved from there.
+pub fn Deal.add_term(edit self, clause: Clause) {
+  require @can_take(clause)
+
+  at = @terms.find_where(term => usual_place(term.clause) > usual_place(clause)) else @terms.size
+  @terms.insert(at, Term { id: free_id(@terms.map(term => Int(term.id))), clause })
+}
+
+pub fn Deal.remove_term(edit self, id: Id) { @terms.retain(term => term.id != id) }

@@ -1,10 +1,13 @@
 // The panel in which everything is entered.
 import widgets/tabs
+import ../desk
 import ./costs_editor { CostsEditor }
 import ./forecast_editor { ForecastEditor }
 import ./house_editor { HouseEditor }
+import ./terms_editor { TermsEditor }
 
 table Part | label: Str {
+  terms    | "Terms"
   house    | "House"
   costs    | "Costs"
   forecast | "Forecast"
@@ -25,6 +28,7 @@ pub view Editor() {
     </tabs.Tabs>
     <tabs.Panel id="editor" class="editor-body">
       match @part {
+        :terms => <TermsEditor key={desk.deal.id}/>
         :house => <HouseEditor/>
         :costs => <CostsEditor/>
         :forecast => <ForecastEditor/>

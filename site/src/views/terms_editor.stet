@@ -1,0 +1,88 @@
+// The chosen deal's stack of terms, which can be added to and put in any order.
+import icons { Icon }
+import extra/sortable { Sortable }
+import widgets/menus
+import ../desk
+import ../rules/deal { Clause, Fee, Guarantee, Recovery, Term, repeats }
+import ../rules/run { Id, Side }
+import ../rules/scale { Scale }
+import ../wording { title_of }
+import ./inputs { RemoveButton }
+
+pub view TermsEditor() {
+  <p class="hint">
+    "The takings go in at the top. Each term is paid in turn, and the company gets what’s left. Drag a handle to change the order."
+  </p>
+  if desk.deal.terms.is_empty() {
+    <p class="summary">"There are no terms yet, so the company keeps everything."</p>
+  } else {
+    <Sortable
+      class="terms"
+      label="Terms, in order"
+      items={desk.deal.terms}
+      id={term => term.id}
+      name={term => title_of(term.clause, desk.run)}
+      by_handle_only
+      on.move={reorder(value)}
+    >
+      view row(term) { <TermCard term={term}/> }
+    </Sortable>
+  }
+  <AddTermMenu/>
+}
+
+fn reorder(move: sortable.Move<Id>) {
+  var terms: List<Term> = desk.deal.terms
+  move.apply(edit terms, term => term.id)
+  desk.change_deal(deal => deal.terms = terms)
+}
+
+view TermCard(term: Term) {
+  live title = title_of(term.clause, desk.run)
+
+  place = desk.deal.terms.find_where(other => other.id == term.id) else return
+
+  <div class="term {payee_class(term.clause)}">
+    <header>
+      <h3>"{place + 1}. {@title}"</h3>
+      <RemoveButton what={@title} on.click={desk.change_deal(deal => deal.remove_term(term.id))}/>
+    </header>
+  </div>
+}
+
+fn payee_class(clause: Clause) -> Literal {
+  match clause {
+    :fee(_) => "fees"
+    :recovery(recovery) if desk.run.cost(recovery.cost)?.side == :company => "company"
+    else => "venue"
+  }
+}
+
+view AddTermMenu() {
+  <menus.Menu class="add">
+    view label() { <Icon name={icons.plus}/>"Add a term" }
+    <AddTerm label="Outside fee" clause={:fee(Fee { name: "Royalties", charge: :of_takings(3) })}/>
+    <AddTerm label="Guaranteed minimum" clause={:guarantee(Guarantee { amount: 1000 })}/>
+    <AddTerm label="Stepped percentage" clause={:percentage(Scale { rate: 40 })}/>
+    for side in Side.all if desk.run.costs.any(cost => cost.side == side) {
+      <menus.Submenu>
+        view label() { "Recover a {side.name} cost" }
+        for cost in desk.run.costs if cost.side == side {
+          <AddTerm label={cost.name} clause={:recovery(Recovery { cost: cost.id })}/>
+        }
+      </menus.Submenu>
+    }
+  </menus.Menu>
+}
+
+view AddTerm(label: Str, clause: Clause) {
+  <menus.MenuItem
+    disabled={not desk.deal.can_take(clause)}
+    on.click={desk.change_deal(deal => deal.add_term(clause))}
+  >
+    {label}
+    if desk.deal.terms.any(term => repeats(term.clause, clause)) {
+      <small>" (already a term)"</small>
+    }
+  </menus.MenuItem>
+}
