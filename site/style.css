@@ -116,3 +116,9 @@ input[type="range"] { width: 100% }
 .term { flex: 1; min-width: 0; display: grid; grid-template-columns: minmax(0, 1fr); gap: 0.35rem }
 .term header { display: flex; align-items: center; justify-content: space-between }
 .term h3 { overflow-wrap: anywhere; color: color-mix(in srgb, var(--tone) 60%, var(--foreground)) }
+.term label { font-weight: 400 }
+.term .number-field { flex: none; width: 4.4rem }
+.term .number-field.money { width: 6rem }
+.sentence, .fee-fields { display: flex; flex-wrap: wrap; align-items: center; gap: 0.35rem 0.45rem }
+.sentence label { margin-left: auto; padding-right: 0.4rem }
+.fee-fields select { flex: 1; width: auto }

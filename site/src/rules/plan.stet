@@ -68,3 +68,7 @@ pub fn Deal.add_term(edit self, clause: Clause) {
 }
 
 pub fn Deal.remove_term(edit self, id: Id) { @terms.retain(term => term.id != id) }
+
+pub fn Deal.reword(edit self, id: Id, clause: Clause) {
+  @terms = @terms.map(term => if term.id == id { Term { id, clause } } else { term })
+}

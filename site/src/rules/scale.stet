@@ -1,10 +1,12 @@
 // A stepped percentage. As with income tax, each rate applies only to the money in its own band.
 import ./money { Amount, Pounds, Rate, rounded, whole_rate }
 
+pub const max_steps = 8
+
 pub data Step { above: Amount, rate: Rate }
 
 pub type Steps = List<Step>
-  where it.size <= 8 and every i in 1..it.size { it[i - 1].above < it[i].above }
+  where it.size <= max_steps and every i in 1..it.size { it[i - 1].above < it[i].above }
 
 // `rate` applies from the first pound to the first step.
 pub data Scale { rate: Rate, steps: Steps = [] }

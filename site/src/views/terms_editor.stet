@@ -7,6 +7,7 @@ import ../rules/deal { Clause, Fee, Guarantee, Recovery, Term, repeats }
 import ../rules/run { Id, Side }
 import ../rules/scale { Scale }
 import ../wording { title_of }
+import ./clause_fields { ClauseFields }
 import ./inputs { RemoveButton }
 
 pub view TermsEditor() {
@@ -47,6 +48,10 @@ view TermCard(term: Term) {
       <h3>"{place + 1}. {@title}"</h3>
       <RemoveButton what={@title} on.click={desk.change_deal(deal => deal.remove_term(term.id))}/>
     </header>
+    <ClauseFields
+      clause={term.clause}
+      on.set={desk.change_deal(deal => deal.reword(term.id, value))}
+    />
   </div>
 }
 
