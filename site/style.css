@@ -122,3 +122,5 @@ input[type="range"] { width: 100% }
 .sentence, .fee-fields { display: flex; flex-wrap: wrap; align-items: center; gap: 0.35rem 0.45rem }
 .sentence label { margin-left: auto; padding-right: 0.4rem }
 .fee-fields select { flex: 1; width: auto }
+.deal-heading { display: flex; gap: 0.25rem }
+.deal-heading input { font-weight: 600 }

@@ -2,8 +2,10 @@
 import storage
 import extra/undo { History }
 import ./rules/break_even { milestones }
+import ./rules/deal { Terms }
 import ./rules/money { rounded }
-import ./rules/plan { Deal, DealId, Plan }
+import ./rules/plan { Deal, DealId, Plan, max_deals }
+import ./rules/run { Name }
 import ./sample { sample_plan }
 
 var history = History<Plan>.new(max_steps: 200)
@@ -60,6 +62,15 @@ pub fn change_deal(make_change: fn(edit Deal), slider: Text? = none) {
   make_change(edit next)
   change(plan => plan.replace_deal(next), slider: slider)
 }
+
+pub live has_room = @current.deals.size < max_deals
+
+pub fn add_deal(name: Name, terms: Terms) {
+  change(plan => plan.add_deal(name, terms))
+  choose_newest()
+}
+
+pub fn choose_newest() { choose(@current.deals[@current.deals.size - 1].id) }
 
 pub fn step_back() {
   var shown = copy @current

@@ -40,3 +40,5 @@ pub fn enter(tab: BrowserTab, field: Str, text: Str) {
 
 // The takings, and what goes to outside fees, the venue and the company.
 pub fn shares(tab: BrowserTab) -> List<Text> { tab.texts(css(".shares dt + dd")) }
+
+pub fn deal_names(tab: BrowserTab) -> List<Text> { tab.texts(css(".deal-bar [role=tab]")) }

@@ -72,3 +72,22 @@ pub fn Deal.remove_term(edit self, id: Id) { @terms.retain(term => term.id != id
 pub fn Deal.reword(edit self, id: Id, clause: Clause) {
   @terms = @terms.map(term => if term.id == id { Term { id, clause } } else { term })
 }
+
+pub fn Plan.add_deal(edit self, name: Name, terms: Terms) {
+  require @deals.size < max_deals
+
+  id = free_id(@deals.map(deal => Int(deal.id)))
+  @deals.push(Deal { id, name: @unused_name(name), terms })
+}
+
+fn Plan.unused_name(self, wanted: Name) -> Name {
+  var name = wanted, number = 1
+  while @deals.any(deal => deal.name == name) {
+    number += 1
+    name = "{wanted.first_bytes(200)} {number}"
+  }
+
+  name
+}
+
+pub fn Plan.remove_deal(edit self, id: DealId) { @deals.retain(deal => deal.id != id) }

@@ -1,7 +1,10 @@
-// The tabs that choose a deal.
+// Choosing, adding, naming and deleting deals.
+import icons { Icon }
 import widgets/tabs
+import widgets/toasts
 import ../desk
-import ../rules/plan { DealId }
+import ../rules/plan { DealId, max_deals }
+import ./inputs { AddButton, NameField }
 
 pub view DealBar() {
   <div class="deal-bar">
@@ -14,6 +17,11 @@ pub view DealBar() {
     >
       view label(id) { <DealName id={id}/> }
     </tabs.Tabs>
+    if desk.has_room {
+      <AddButton label="New deal" on.click={desk.add_deal("Untitled deal", [])}/>
+    } else {
+      <small class="muted">"{max_deals} of {max_deals} deals"</small>
+    }
   </div>
 }
 
@@ -22,4 +30,40 @@ pub view DealName(id: DealId) {
   deal = desk.current.deals.first_where(other => other.id == id) else return
 
   <span class="deal-name deal-{id}">{deal.name}</span>
+}
+
+pub view DealHeading() {
+  <div class="deal-heading">
+    <NameField
+      label="The deal’s name"
+      name={desk.deal.name}
+      on.set={desk.change_deal(deal => deal.name = value)}
+    />
+    <button
+      class="ghost icon"
+      aria-label="Copy this deal"
+      data-tip="Copy this deal"
+      disabled={not desk.has_room}
+      on.click={desk.add_deal(desk.deal.name, desk.deal.terms)}
+    >
+      <Icon name={icons.copy_plus}/>
+    </button>
+    <button
+      class="ghost icon"
+      aria-label="Delete this deal"
+      data-tip="Delete this deal"
+      disabled={desk.current.deals.size == 1}
+      on.click={delete_deal(event)}
+    >
+      <Icon name={icons.trash_2}/>
+    </button>
+  </div>
+}
+
+fn delete_deal(click: PointerEvent) {
+  // The second half of a double click would delete the deal that has taken this one's place.
+  if click.click_count > 1 { return }
+  (id, name) = (desk.deal.id, desk.deal.name)
+  desk.change(plan => plan.remove_deal(id))
+  toasts.show("Deleted “{name}”. Undo brings it back.")
 }

@@ -8,9 +8,11 @@ import ../rules/run { Id, Side }
 import ../rules/scale { Scale }
 import ../wording { title_of }
 import ./clause_fields { ClauseFields }
+import ./deal_bar { DealHeading }
 import ./inputs { RemoveButton }
 
 pub view TermsEditor() {
+  <DealHeading/>
   <p class="hint">
     "The takings go in at the top. Each term is paid in turn, and the company gets what’s left. Drag a handle to change the order."
   </p>
