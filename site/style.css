@@ -79,9 +79,10 @@ main { padding: 0 var(--gutter) 3rem }
   background: var(--card);
 
   > header { display: flex; flex-wrap: wrap; align-items: center; justify-content: space-between; gap: 0.5rem }
-  h2 { font: 700 1.3rem/1.3 var(--font-heading) }
+  h2 { margin: 0; font: 700 1.3rem/1.3 var(--font-heading) }
+  p { margin: 0 }
   hgroup { gap: 0 }
-  hgroup p { margin: 0; font-size: 0.85rem; color: var(--muted-foreground) }
+  hgroup p { font-size: 0.85rem; color: var(--muted-foreground) }
 }
 
 input[type="range"] { width: 100% }
@@ -98,7 +99,7 @@ input[type="range"] { width: 100% }
 }
 
 .editor-body { display: grid; grid-template-columns: minmax(0, 1fr); gap: 1rem; margin: 0; padding: 0; font-size: 0.9rem }
-.editor h3 { font: 700 0.95rem var(--font-sans); color: var(--foreground) }
+.editor h3 { margin: 0; font: 700 0.95rem var(--font-sans); color: var(--foreground) }
 .hint { font-size: 0.8rem; color: var(--muted-foreground) }
 .summary { padding: 0.7rem 0.9rem; border-radius: var(--radius); background: var(--paper) }
 .house { display: grid; grid-template-columns: minmax(0, 1fr) 5rem; gap: 0.4rem }
@@ -113,7 +114,20 @@ input[type="range"] { width: 100% }
 .costs { --figures: 7rem }
 .total { padding-right: 0.55rem; font-size: 0.95rem; font-weight: 700; color: var(--foreground) }
 
-.term { flex: 1; min-width: 0; display: grid; grid-template-columns: minmax(0, 1fr); gap: 0.35rem }
+.terms > li { gap: 0; padding: 0; background: var(--paper) }
+
+.term {
+  flex: 1;
+  min-width: 0;
+  display: grid;
+  grid-template-columns: minmax(0, 1fr);
+  gap: 0.35rem;
+  padding: 0.3rem 0.45rem 0.6rem 0.7rem;
+  border-left: 3px solid var(--tone);
+  border-radius: 0 var(--radius) var(--radius) 0;
+  background: var(--card);
+}
+
 .term header { display: flex; align-items: center; justify-content: space-between }
 .term h3 { overflow-wrap: anywhere; color: color-mix(in srgb, var(--tone) 60%, var(--foreground)) }
 .term label { font-weight: 400 }

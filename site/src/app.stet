@@ -10,6 +10,7 @@ import ./views/editor { Editor }
 import ./views/headlines { Headlines }
 import ./views/masthead { Masthead }
 import ./views/statement { Statement }
+import ./views/trade_panel { TradePanel }
 
 type Shortcut = undo | redo
 
@@ -38,7 +39,7 @@ view Page() {
       }
       <DealBar/>
       <tabs.Panel id="deals" class="workspace">
-        <div class="overview"><Headlines/><Charts/></div>
+        <div class="overview"><Headlines/><TradePanel/><Charts/></div>
         <Editor/>
         <div class="details"><Statement/></div>
       </tabs.Panel>

@@ -16,9 +16,12 @@ pub fn title_of(clause: Clause, run: Run) -> Text {
 }
 
 // For example, "40%, then 30% above £20,000".
-pub fn describe_scale(scale: Scale) -> Text {
-  steps = scale.steps.map(step => ", then {percent(step.rate)} above {pounds(step.above)}")
-  "{percent(scale.rate)}{steps.join("")}"
+fn describe_scale(scale: Scale) -> Text {
+  ([percent(scale.rate)] + describe_steps(scale)).join(", ")
+}
+
+pub fn describe_steps(scale: Scale) -> List<Text> {
+  scale.steps.map(step => "then {percent(step.rate)} above {pounds(step.above)}")
 }
 
 // Shows a line's working, so that either side can check it.

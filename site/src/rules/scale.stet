@@ -11,6 +11,8 @@ pub type Steps = List<Step>
 // `rate` applies from the first pound to the first step.
 pub data Scale { rate: Rate, steps: Steps = [] }
 
+pub fn Scale.is_nothing(self) -> Bool { @rate == 0 and @steps.all(step => step.rate == 0) }
+
 // The venue's share of `base`. The bands are added up exactly, and then rounded once.
 pub fn Scale.share_of(self, base: Pounds) -> Pounds {
   claim result.units == @exact_share(base.units)

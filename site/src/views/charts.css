@@ -13,6 +13,7 @@ h2 { color: var(--foreground) }
 svg { width: 100%; height: 100%; overflow: visible }
 polyline { fill: none; stroke: var(--tone); stroke-width: 1.5; stroke-linejoin: round; vector-effect: non-scaling-stroke }
 polyline.chosen { stroke-width: 3.5 }
+.before-trade { stroke-width: 2; stroke-dasharray: 2 4 }
 polygon { fill: var(--hill) }
 
 .tick, .audiences, .legend { font-size: 0.75rem; color: var(--muted-foreground) }
@@ -49,3 +50,4 @@ polygon { fill: var(--hill) }
 .key-even::before { content: ""; border: 3px solid; border-radius: 50% }
 .key-debt::before { content: ""; border: 1px solid var(--debt); background: var(--hatching) }
 .key-forecast::before { content: ""; background: var(--muted-foreground); opacity: 0.4; clip-path: polygon(0 100%, 60% 15%, 100% 100%) }
+.legend .key-before::before { content: ""; height: 0.5rem; border-top: 2px dotted }

@@ -4,6 +4,7 @@
 // the same percentages, so they keep their size and shape on any screen.
 import ../axis { Axis }
 import ../desk
+import ../haggling
 import ../numbers { about }
 import ../rules/deal { Term }
 import ../rules/money { Pounds }
@@ -48,6 +49,7 @@ pub view Charts() {
       <span class="key-even">"Breaks even"</span>
       <span class="key-debt">"Company owes money"</span>
       <span class="key-forecast">"Forecast"</span>
+      if haggling.has_moved { <span class="key-before">"Before the trade"</span> }
       <span class="end">"Press or drag on a chart to settle that audience."</span>
     </p>
   </section>
@@ -55,7 +57,8 @@ pub view Charts() {
 
 view Chart(side: Side) {
   live curves = desk.current.deals.map(deal => curve_of(deal, desk.run, side))
-  live heights = Axis.covering(@curves.flat_map(curve => curve.profits))
+  live before_trade = curve_of(Deal { ..desk.deal, terms: haggling.start }, desk.run, side)
+  live heights = Axis.covering(@before_trade.profits + @curves.flat_map(curve => curve.profits))
   live here = profit(desk.deal.terms, desk.run, side, desk.sales)
 
   <figure class="chart-{side.name}">
@@ -68,6 +71,9 @@ view Chart(side: Side) {
       if side == :company { <DebtZone/> }
       <svg viewBox="0 0 100 100" preserveAspectRatio="none" aria-hidden="true">
         <ForecastHill/>
+        if haggling.has_moved {
+          <polyline class="before-trade" points={@before_trade.points(@heights)}/>
+        }
         // The chosen deal is drawn last, so that it's on top.
         for curve in @curves.sorted_by(it => it.deal == desk.deal.id) key curve.deal {
           <polyline

@@ -53,16 +53,14 @@ pub view DealHeading() {
       aria-label="Delete this deal"
       data-tip="Delete this deal"
       disabled={desk.current.deals.size == 1}
-      on.click={delete_deal(event)}
+      on.click={delete_deal()}
     >
       <Icon name={icons.trash_2}/>
     </button>
   </div>
 }
 
-fn delete_deal(click: PointerEvent) {
-  // The second half of a double click would delete the deal that has taken this one's place.
-  if click.click_count > 1 { return }
+fn delete_deal() {
   (id, name) = (desk.deal.id, desk.deal.name)
   desk.change(plan => plan.remove_deal(id))
   toasts.show("Deleted “{name}”. Undo brings it back.")

@@ -1,0 +1,79 @@
+import test_tabs { BrowserTab, css, open_tab, role }
+import ../page_helpers { deal_names, enter, open_deal, shares }
+import ../rules/fixtures { guarantee, percentage }
+
+with test_tabs
+
+const slider = "Guarantee against percentage"
+
+// The guarantee and the percentage, as the deal's own terms show them.
+fn figures(tab: BrowserTab) -> Text {
+  "{tab.value("Guaranteed minimum")} and {tab.value("First percentage")}"
+}
+
+// The venue expects £2,000, and 20% of the other £3,000.
+fn open_trade() -> BrowserTab {
+  open_deal([guarantee(2000, is_on_top: true), percentage(20)])
+}
+
+test "lowering the guarantee raises the percentage, and the venue's income holds" {
+  tab = open_trade()
+  line_before = tab.attribute(css(".chart-company .chosen"), "points")
+  tab.type(slider, "1800")
+  expect tab.attribute(css(".chart-company .before-trade"), "points") == line_before
+  tab.type(slider, "1000")
+  expect figures(tab) == "1,000 and 40" and tab.texts(css(".share strong")) == ["40%"]
+  expect shares(tab)[2] == "£2,600.00"
+  expect tab.is_visible(
+    "The venue’s expected income holds: £2,600, against £2,600 with £2,000 guaranteed."
+  )
+  tab.click("Undo")
+  expect figures(tab) == "2,000 and 20" and tab.count(css(".before-trade")) == 0
+}
+
+test "sliding to both ends and back restores the deal exactly" {
+  tab = open_tab("/")
+  for amount in [0, 8850, 3350, 7000] { tab.type(slider, "{amount}") }
+  expect figures(tab) == "7,000 and 40" and tab.value("Step 1 percentage") == "30"
+}
+
+test "a trade can be put back, or saved beside the deal that it began from" {
+  tab = open_trade()
+  tab.type(slider, "0")
+  tab.click("Put it back")
+  expect figures(tab) == "2,000 and 20"
+  enter(tab, "Guarantee to trade", "1000")
+  tab.click("Save as a new deal")
+  expect deal_names(tab) == ["Offer", "Halves", "£1,000 guarantee"]
+  expect figures(tab) == "1,000 and 40"
+  tab.click(role(:tab, "Offer"))
+  expect figures(tab) == "2,000 and 20"
+}
+
+test "after any other change, a trade holds what the venue expects now" {
+  tab = open_trade()
+  tab.type(slider, "1000")
+  tab.click("House")
+  enter(tab, "Seats", "100")
+  tab.type(slider, "0")
+
+  // That's £1,000 and 40% of £9,000, out of £10,000.
+  expect tab.texts(css(".share strong")) == ["46%"]
+}
+
+test "a trade that can't hold is refused, and changes nothing" {
+  tab = open_deal([guarantee(6000), percentage(40)])
+  tab.type(slider, "5500")
+  expect tab.has_text(css(".verdict"), "The guarantee can’t go down to £5,500.")
+  expect figures(tab) == "6,000 and 40" and tab.value(slider) == "6000"
+}
+
+test "the page says why a share hasn't moved, or can't move further" {
+  tab = open_deal([guarantee(1000), percentage(40)])
+  tab.type(slider, "500")
+  expect tab.has_text(css(".verdict"), "still expects £2,000. On this forecast")
+  enter(tab, "Guarantee to trade", "2100")
+  expect tab.has_text(css(".verdict"), "rises from £2,000 to £2,100.")
+  tab.click(role(:tab, "Halves"))
+  expect tab.has_text(css(".verdict"), "A trade needs both")
+}
