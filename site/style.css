@@ -138,3 +138,7 @@ input[type="range"] { width: 100% }
 .fee-fields select { flex: 1; width: auto }
 .deal-heading { display: flex; gap: 0.25rem }
 .deal-heading input { font-weight: 600 }
+
+.panel tr { --row-background: var(--card) }
+.comparison th, .comparison th button { white-space: normal }
+.comparison [aria-current="true"] { font-weight: 700 }

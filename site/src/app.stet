@@ -5,6 +5,7 @@ import widgets/toasts
 import widgets/tooltips
 import ./desk
 import ./views/charts { Charts }
+import ./views/comparison { Comparison }
 import ./views/deal_bar { DealBar }
 import ./views/editor { Editor }
 import ./views/headlines { Headlines }
@@ -41,7 +42,7 @@ view Page() {
       <tabs.Panel id="deals" class="workspace">
         <div class="overview"><Headlines/><TradePanel/><Charts/></div>
         <Editor/>
-        <div class="details"><Statement/></div>
+        <div class="details"><Statement/><Comparison/></div>
       </tabs.Panel>
     </main>
     <toasts.ToastList/>
