@@ -10,6 +10,7 @@ import ./views/deal_bar { DealBar }
 import ./views/editor { Editor }
 import ./views/headlines { Headlines }
 import ./views/masthead { Masthead }
+import ./views/sharing { LinkOpener }
 import ./views/statement { Statement }
 import ./views/trade_panel { TradePanel }
 
@@ -45,6 +46,7 @@ view Page() {
         <div class="details"><Statement/><Comparison/></div>
       </tabs.Panel>
     </main>
+    <LinkOpener/>
     <toasts.ToastList/>
     <tooltips.Tooltips/>
   </div>

@@ -43,6 +43,7 @@ pub fn pick_audience(tickets: Int) { @picked = (tickets, @sellout.tickets) }
 pub live can_undo = @history.can_undo()
 pub live can_redo = @history.can_redo()
 pub live is_unreadable = @saved.is_unreadable
+pub live has_own_work = @current != sample_plan
 
 // Every change to the plan goes through here, to be saved and to become a step that can be undone.
 // Changes that come from one slider, one after another, are a single step.

@@ -1,5 +1,6 @@
 import icons { Icon }
 import ../desk
+import ./sharing { ShareButton }
 
 pub view Masthead() {
   live size =
@@ -30,6 +31,7 @@ pub view Masthead() {
       >
         <Icon name={icons.redo_2}/>
       </button>
+      <ShareButton/>
     </div>
   </header>
 }

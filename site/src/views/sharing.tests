@@ -1,0 +1,36 @@
+import test_tabs { open_tab }
+import ../page_helpers { deal_names, enter, offer, open_deal, shares, small_plan }
+
+with test_tabs
+
+test "the other side sees the same deals, and keeps its changes after a reload" {
+  mine = open_deal(offer())
+  mine.click("Copy link")
+  copied = mine.copied() else panic("a link was copied")
+  expect copied.starts_with("http")
+  theirs = open_tab("/#{copied.cut('#').1 else ""}", browser: "company")
+  expect deal_names(theirs) == ["Offer", "Halves"] and shares(theirs) == shares(mine)
+  enter(theirs, "First percentage", "35")
+  theirs.reload()
+  expect theirs.value("First percentage") == "35" and not theirs.is_visible("Keep mine")
+}
+
+test "a link asks before it replaces someone's work" {
+  tab = open_tab("/")
+  enter(tab, "The deal’s name", "Mine")
+  address = link_to(small_plan(offer()), "/")
+  tab.visit(address)
+  tab.click("Keep mine")
+  expect deal_names(tab)[0] == "Mine"
+  tab.visit(address)
+  tab.click("Open them")
+  expect deal_names(tab) == ["Offer", "Halves"]
+  tab.click("Undo")
+  expect deal_names(tab)[0] == "Mine"
+}
+
+test "a link that's cut short is reported" {
+  tab = open_tab(link_to(small_plan(offer()), "/")[..200])
+  expect tab.is_visible("That link is cut short or damaged, so it wasn’t opened.")
+  expect deal_names(tab).size == 3
+}
