@@ -1,4 +1,5 @@
 // Compares the deals that a fringe venue and a visiting company might strike.
+import widgets/dialog
 import widgets/shortcuts
 import widgets/tabs
 import widgets/toasts
@@ -47,6 +48,7 @@ view Page() {
       </tabs.Panel>
     </main>
     <LinkOpener/>
+    <dialog.ConfirmDialog/>
     <toasts.ToastList/>
     <tooltips.Tooltips/>
   </div>

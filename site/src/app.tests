@@ -1,13 +1,12 @@
 import test_tabs { css, open_tab }
-import ./page_helpers { enter }
+import ./page_helpers { deal_names, enter }
 
 with test_tabs
 
 test "a first visit opens on a sample negotiation" {
   tab = open_tab("/")
   expect tab.is_visible("The Last Tram to Leith · 120 seats · 24 shows")
-  expect tab.texts(css(".deal-bar [role=tab]"))
-    == ["Venue’s offer", "Company’s counter", "Flat hire"]
+  expect deal_names(tab) == ["Venue’s offer", "Company’s counter", "Flat hire"]
 }
 
 test "a change can be undone and redone, and outlasts a reload" {
@@ -40,4 +39,14 @@ test "a saved plan that can't be read is reported" {
   tab.store(:local, "plan", `{"run": 1}`)
   tab.reload()
   expect tab.is_visible("What this browser had saved couldn’t be read, so this is the sample.")
+}
+
+test "starting over asks first, unless there's only the sample to lose" {
+  tab = open_tab("/")
+  for step in ["Start over", "With a blank run"] { tab.click(step) }
+  enter(tab, "The deal’s name", "Mine")
+  for step in ["Start over", "With the sample", "Cancel"] { tab.click(step) }
+  expect deal_names(tab) == ["Mine"]
+  for step in ["Start over", "With the sample", "Replace them"] { tab.click(step) }
+  expect deal_names(tab).size == 3
 }

@@ -63,3 +63,14 @@ pub const sample_plan = Plan {
     Deal { id: 2, name: "Flat hire", terms: flat_hire },
   ],
 }
+
+// A bare three-week run, for someone who wants none of the sample's figures.
+pub const blank_plan = Plan {
+  run: Run {
+    title: "Untitled show",
+    seats: 100,
+    prices: [Price { name: "All shows", shows: 23, ticket: 12 }],
+  },
+  forecast: Forecast { worst: 10, likeliest: 45, best: 90 },
+  deals: [Deal { id: 0, name: "First offer", terms: [] }],
+}

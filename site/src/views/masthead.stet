@@ -1,5 +1,10 @@
+// The page's title, and the buttons that act on the whole plan.
 import icons { Icon }
+import widgets/dialog
+import widgets/menus
 import ../desk
+import ../rules/plan { Plan }
+import ../sample { blank_plan, sample_plan }
 import ./sharing { ShareButton }
 
 pub view Masthead() {
@@ -32,6 +37,28 @@ pub view Masthead() {
         <Icon name={icons.redo_2}/>
       </button>
       <ShareButton/>
+      <menus.Menu class="ghost">
+        view label() { "Start over" }
+        <menus.MenuItem on.click={start_over(blank_plan)}>"With a blank run"</menus.MenuItem>
+        <menus.MenuItem on.click={start_over(sample_plan)}>"With the sample"</menus.MenuItem>
+      </menus.Menu>
     </div>
   </header>
+}
+
+action start_over(fresh: Plan) {
+  skip if running
+
+  detail = "This replaces your run and all its deals. Undo brings them back until you reload or close the page."
+  if desk.has_own_work
+      and not await dialog.confirm(
+        "Start over?",
+        detail: detail,
+        accept: "Replace them",
+        is_destructive: true,
+      ) {
+    return
+  }
+
+  desk.change(plan => plan = fresh)
 }
