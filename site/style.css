@@ -142,3 +142,9 @@ input[type="range"] { width: 100% }
 .panel tr { --row-background: var(--card) }
 .comparison th, .comparison th button { white-space: normal }
 .comparison [aria-current="true"] { font-weight: 700 }
+
+@media print {
+  body { background: none; print-color-adjust: exact }
+  .masthead .row, .deal-bar, .panel.editor, .panel.trade { display: none }
+  .panel { break-inside: avoid }
+}

@@ -1,3 +1,5 @@
+.controls label { display: grid; grid-template-columns: auto 6rem; align-items: center; gap: 0.5rem }
+
 /* The four figures read as a sum: takings = fees + venue + company. */
 .shares { display: grid; grid-template-columns: 3fr 3fr 4fr 4fr; gap: 0.75rem 2rem; margin: 0 }
 .shares > div { position: relative; padding-top: 0.4rem; border-top: 4px solid var(--tone, var(--foreground)); overflow-wrap: anywhere }
@@ -24,4 +26,8 @@ dd { margin: 0; font: 700 1.4rem/1.3 var(--font-heading) }
 @media (width < 40rem) {
   .shares { grid-template-columns: 1fr 1fr; padding-left: 1.3rem }
   dd { font-size: 1.2rem }
+}
+
+@media print {
+  .controls, input { display: none }
 }

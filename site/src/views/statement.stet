@@ -6,6 +6,7 @@ import ../rules/ledger { Ledger }
 import ../rules/money { Pounds }
 import ../rules/run { Side }
 import ../rules/settlement { settle }
+import ./inputs { CountField }
 import ./statement_lines { StatementLines }
 
 pub view Statement() {
@@ -18,6 +19,19 @@ pub view Statement() {
         <h2>"Sample settlement"</h2>
         <p>"{desk.deal.name} · {ticket_count(desk.audience)} · {@fullness}% full"</p>
       </hgroup>
+      <div class="row controls">
+        <label>
+          "Tickets sold"
+          <CountField
+            label="Tickets sold"
+            count={desk.audience}
+            least={0}
+            most={desk.sellout.tickets}
+            on.set={desk.pick_audience(value)}
+          />
+        </label>
+        <button class="ghost" on.click={Window.print()}><Icon name={icons.printer}/>"Print"</button>
+      </div>
     </header>
     <input
       type="range"

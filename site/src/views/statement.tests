@@ -1,5 +1,5 @@
 import test_tabs { css, open_tab }
-import ../page_helpers { offer, open_deal, shares }
+import ../page_helpers { enter, offer, open_deal, shares }
 
 with test_tabs
 
@@ -39,4 +39,13 @@ test "the settlement starts at the likeliest audience, and shows the discounts" 
   tab = open_tab("/")
   expect tab.is_visible("Venue’s offer · 1,728 tickets · 60% full")
   expect tab.is_visible("£24,264.00 at full price, less £3,760.92 of discounts")
+}
+
+test "an exact audience can be typed, from nobody to a sellout" {
+  tab = open_deal(offer())
+  enter(tab, "Tickets sold", "0")
+  expect shares(tab) == ["£0.00", "£0.00", "£1,800.00", "−£1,800.00"]
+  enter(tab, "Tickets sold", "1001")
+  expect tab.is_visible("Tickets sold has to be a whole number from 0 to 1,000.")
+  expect tab.value("Audience") == "0"
 }
