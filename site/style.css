@@ -4,7 +4,7 @@
 
 :root {
   --font-heading: "Iowan Old Style", "Palatino Linotype", Georgia, "Liberation Serif", serif;
-  --paper: light-dark(#f7f2ea, #171316);
+  --paper: light-dark(#f7f2ea, #100c0f);
   --curtain: #32122f;
   --bulb: #f5c65b;
   --company: light-dark(#b57a00, #e9b949);
@@ -50,14 +50,15 @@ main { padding: 0 var(--gutter) 3rem }
 .deal-bar { display: flex; align-items: center; gap: 0.5rem; margin: 0.4rem 0 0.9rem }
 .deal-bar [role="tablist"] { flex: 1; min-width: 0 }
 
+.deal-name { display: inline-flex; align-items: center; text-align: left }
+
 .deal-name::before {
   content: "";
-  display: inline-block;
+  flex: none;
   width: 1rem;
   margin-right: 0.45rem;
   border-top: 4px solid var(--tone);
   border-radius: 2px;
-  vertical-align: middle;
 }
 
 .workspace, .overview, .details { display: grid; grid-template-columns: minmax(0, 1fr); align-content: start; gap: 0.9rem; margin: 0; padding: 0 }
@@ -140,7 +141,8 @@ input[type="range"] { width: 100% }
 .deal-heading input { font-weight: 600 }
 
 .panel tr { --row-background: var(--card) }
-.comparison th, .comparison th button { white-space: normal }
+.comparison th, .comparison th button { white-space: normal; text-align: right; line-height: 1.25 }
+.comparison th { padding-bottom: 0.4rem }
 .comparison [aria-current="true"] { font-weight: 700 }
 
 @media print {

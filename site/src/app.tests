@@ -1,11 +1,11 @@
-import test_tabs { css, open_tab }
+import test_tabs { css, open_tab, role }
 import ./page_helpers { deal_names, enter }
 
 with test_tabs
 
 test "a first visit opens on a sample negotiation" {
   tab = open_tab("/")
-  expect tab.is_visible("The Last Tram to Leith · 120 seats · 24 shows")
+  expect tab.is_visible("The Last Tram to Leith (a sample) · 120 seats · 24 shows")
   expect deal_names(tab) == ["Venue’s offer", "Company’s counter", "Flat hire"]
 }
 
@@ -49,4 +49,15 @@ test "starting over asks first, unless there's only the sample to lose" {
   expect deal_names(tab) == ["Mine"]
   for step in ["Start over", "With the sample", "Replace them"] { tab.click(step) }
   expect deal_names(tab).size == 3
+}
+
+test "every part fits a small phone" {
+  tab = open_tab("/")
+  tab.resize(340, 700)
+  tab.type("Guarantee against percentage", "3000")
+  for part in ["Terms", "House", "Costs", "Forecast"] {
+    tab.click(role(:tab, part))
+    expect not tab.overflows_horizontally(css("html"))
+    expect not tab.overflows_horizontally(css(".editor"))
+  }
 }

@@ -9,7 +9,7 @@ const technician = 2
 const marketing = 5
 
 const sample_run = Run {
-  title: "The Last Tram to Leith",
+  title: "The Last Tram to Leith (a sample)",
   seats: 120,
   prices: [
     Price { name: "Previews", shows: 3, ticket: 9 },

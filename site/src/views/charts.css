@@ -3,7 +3,7 @@
   --hill: color-mix(in srgb, var(--foreground) 11%, transparent);
 }
 
-.charts { display: grid; grid-template-columns: repeat(auto-fit, minmax(15rem, 1fr)); gap: 1rem 1.5rem }
+.charts { display: grid; grid-template-columns: repeat(auto-fit, minmax(15rem, 1fr)); align-items: end; gap: 1rem 1.5rem }
 figure { --margins: 0 1.2rem 0 2.9rem; margin: 0 }
 figcaption { display: flex; flex-wrap: wrap; align-items: baseline; gap: 0 0.5rem; margin: 0 0 0.9rem }
 h2 { color: var(--foreground) }
@@ -43,7 +43,8 @@ polygon { fill: var(--hill) }
   background: var(--tone);
 }
 
-.flipped b { inset: auto auto 0.9rem 0.8rem }
+.dot small { display: block; font-size: 0.7rem; color: inherit }
+.flipped b { inset: 0.9rem auto auto 0.8rem }
 
 .legend { display: flex; flex-wrap: wrap; gap: 0.2rem 1rem }
 .legend span::before { display: inline-block; width: 0.8rem; height: 0.8rem; margin-right: 0.35rem; vertical-align: -0.15rem }

@@ -59,7 +59,6 @@ view Chart(side: Side) {
   live curves = desk.current.deals.map(deal => curve_of(deal, desk.run, side))
   live before_trade = curve_of(Deal { ..desk.deal, terms: haggling.start }, desk.run, side)
   live heights = Axis.covering(@before_trade.profits + @curves.flat_map(curve => curve.profits))
-  live here = profit(desk.deal.terms, desk.run, side, desk.sales)
 
   <figure class="chart-{side.name}">
     <figcaption>
@@ -84,7 +83,7 @@ view Chart(side: Side) {
         }
       </svg>
       <BreakEvenDot side={side} heights={@heights}/>
-      <Cursor amount={@here} heights={@heights}/>
+      <Cursor side={side} heights={@heights}/>
     </Plot>
     <div class="audiences" aria-hidden="true">
       for label in ["Empty", "25%", "Half full", "75%", "Sellout"] { <span>{label}</span> }
@@ -158,12 +157,23 @@ view BreakEvenDot(side: Side, heights: Axis) {
   }
 }
 
-view Cursor(amount: Pounds, heights: Axis) {
+view Cursor(side: Side, heights: Axis) {
+  amount = profit(desk.deal.terms, desk.run, side, desk.sales)
+  owed = if side == :company {
+    outcome(desk.deal.terms, desk.run.costs, desk.sales).debt()
+  } else {
+    0
+  }
+
   <div
     class="cursor"
     class.flipped={across(desk.audience) < 30.0}
     style.left="{across(desk.audience)}%"
   >
-    <div class="dot" style.top="{heights.depth_of(amount)}%"><b>{about(amount)}</b></div>
+    <div class="dot" class.debt={owed > 0} style.top="{heights.depth_of(amount)}%">
+      <b>
+        {about(amount)} if owed > 0 { <small>"Owes {about(owed)}"</small> }
+      </b>
+    </div>
   </div>
 }

@@ -33,7 +33,7 @@ test "the marks are those of the chosen deal" {
   expect tab.attribute(css(".chart-venue .even"), "style") == "top: 50%; left: 50%;"
 }
 
-test "dragging settles an audience, stops at a sellout, and ends when it's let go" {
+test "dragging settles an audience, stops at each end, and ends when it's let go" {
   tab = open_deal(offer())
   plot = css(".chart-company .plot")
   width = tab.bounding_box(plot).width
@@ -41,6 +41,8 @@ test "dragging settles an audience, stops at a sellout, and ends when it's let g
   tab.point_at(plot, width / 4.0, 40.0)
   tab.pointer_down()
   expect tab.has_text(css(".statement hgroup"), "· 25% full")
+  tab.point_at(plot, -15.0, 40.0)
+  expect tab.texts(css(".cursor small")) == ["Owes £1,800"]
   tab.point_at(plot, width + 15.0, 40.0)
   tab.pointer_up()
   tab.point_at(plot, 10.0, 40.0)

@@ -82,7 +82,7 @@ view Audience(tickets: Int) {
     if tickets == 0 {
       "Always"
     } else if tickets > desk.sellout.tickets {
-      "Not at a sellout"
+      "Out of reach"
     } else {
       "From {percent_full(tickets, desk.sellout.tickets)}%"
     }

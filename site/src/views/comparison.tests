@@ -18,5 +18,5 @@ test "a break-even that's out of reach sorts after the others" {
   tab.click(role(:button, "Company breaks even"))
   expect tab.texts(css(".comparison .deal-name")) == ["Halves", "Offer"]
   expect tab.texts(css(".comparison .figure"))[5..]
-    == ["From 90%", "Not at a sellout", "Always", "−£7,000", "£6,500"]
+    == ["From 90%", "Out of reach", "Always", "−£7,000", "£6,500"]
 }

@@ -18,8 +18,8 @@ view BreakEven(side: Side, needed: Int?) {
     match needed {
       none => {
         best = outcome(desk.deal.terms, desk.run.costs, desk.sellout.sales_at(100)).paid_to(side)
-        <strong>"Not at a sellout"</strong>
-        <p>"It would still be {pounds(desk.run.costs_of(side) - best)} short"</p>
+        <strong>"Out of reach"</strong>
+        <p>"A sellout leaves it {pounds(desk.run.costs_of(side) - best)} short"</p>
       }
       some(0) => {
         <strong>"From the start"</strong>

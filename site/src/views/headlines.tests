@@ -17,8 +17,7 @@ test "the stubs say where the chosen deal turns" {
 
 test "a deal that no audience can save says so" {
   tab = open_deal([guarantee(10_250)])
-  expect tab.texts(css(".stub strong"))
-    == ["Not at a sellout", "From the start", "Even at a sellout"]
+  expect tab.texts(css(".stub strong")) == ["Out of reach", "From the start", "Even at a sellout"]
   expect tab.texts(css(".stub p"))
-    == ["It would still be £3,250 short", "Even if nobody comes", "It would still owe £250"]
+    == ["A sellout leaves it £3,250 short", "Even if nobody comes", "It would still owe £250"]
 }

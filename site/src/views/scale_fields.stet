@@ -36,7 +36,7 @@ pub view ScaleFields(scale: Scale, on.set: Scale) {
         rate={step.rate}
         on.set={change_steps(steps => steps[at].rate = value)}
       />
-      "of the part over"
+      "above"
       <MoneyField
         label="Step {at + 1} threshold"
         amount={step.above}

@@ -1,4 +1,5 @@
-.controls label { display: grid; grid-template-columns: auto 6rem; align-items: center; gap: 0.5rem }
+.controls label { display: flex; align-items: center; gap: 0.5rem }
+.controls :global(.number-field) { width: 6rem }
 
 /* The four figures read as a sum: takings = fees + venue + company. */
 .shares { display: grid; grid-template-columns: 3fr 3fr 4fr 4fr; gap: 0.75rem 2rem; margin: 0 }
