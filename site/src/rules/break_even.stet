@@ -10,6 +10,18 @@ import ./settlement { pay_out }
 pub data Milestones { out_of_debt: Int?, company_even: Int?, venue_even: Int? }
 
 pub fn milestones(terms: [Term], run: Run) -> Milestones {
+  spec house = run.sellout()
+  claim is_turning_point(result.out_of_debt, terms, run.costs, house, :company, 0)
+  claim is_turning_point(
+    result.company_even,
+    terms,
+    run.costs,
+    house,
+    :company,
+    run.costs_of(:company),
+  )
+  claim is_turning_point(result.venue_even, terms, run.costs, house, :venue, run.costs_of(:venue))
+
   sellout = run.sellout()
   Milestones {
     out_of_debt: audience_needed(terms, run.costs, sellout, :company, 0),
@@ -26,6 +38,21 @@ spec fn paid(terms: [Term], costs: [Cost], sellout: Sellout, side: Side, tickets
   if side == :venue { books.rent + books.venue_extras } else { books.company_costs + books.pot }
 }
 
+// Every audience from `point` up is enough, and one ticket fewer isn't.
+spec fn is_turning_point(
+  point: Int?,
+  terms: [Term],
+  costs: [Cost],
+  sellout: Sellout,
+  side: Side,
+  target: Pounds,
+) -> Bool {
+  needed = point else return paid(terms, costs, sellout, side, sellout.tickets) < target.units
+  0 <= needed <= sellout.tickets
+    and (needed == 0 or paid(terms, costs, sellout, side, needed - 1) < target.units)
+    and every n in needed..=sellout.tickets { paid(terms, costs, sellout, side, n) >= target.units }
+}
+
 // The smallest audience from which `side` is paid at least `target`, all the way to a sellout.
 //
 // Bisection won't do, since fees can cost more than a ticket brings in. So this works down from a
@@ -38,14 +65,7 @@ fn audience_needed(
   side: Side,
   target: Pounds,
 ) -> Int? {
-  claim (result is none) == (paid(terms, costs, sellout, side, sellout.tickets) < target.units)
-  claim if result is some(needed) {
-    0 <= needed <= sellout.tickets
-      and (needed == 0 or paid(terms, costs, sellout, side, needed - 1) < target.units)
-      and every n in needed..=sellout.tickets {
-        paid(terms, costs, sellout, side, n) >= target.units
-      }
-  }
+  claim is_turning_point(result, terms, costs, sellout, side, target)
 
   var high = sellout.tickets, stride = 1
   while high >= 0 {

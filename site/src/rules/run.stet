@@ -1,5 +1,5 @@
 // The facts about a run that hold whichever deal is struck: its seats, prices, discounts and costs.
-import ./money { Amount, Pounds, Rate, TicketAmount, percent_of, rounded, whole_rate }
+import ./money { Amount, Pounds, Rate, TicketAmount, rounded, whole_rate }
 
 pub table Side | label: Str {
   company      | "Company"
@@ -84,6 +84,9 @@ pub fn Sellout.sales(self, tickets: Int) -> Sales {
 
 // The part of a sellout's `amount` that comes from this many tickets.
 pub fn Sellout.scaled(self, amount: Pounds, tickets: Int) -> Pounds {
+  // The result is within half a penny of the exact answer.
+  claim (result.units * @tickets - amount.units * tickets).abs() * 2 <= @tickets
+
   // Taking the whole pence for each ticket first keeps the product small.
   (each, odd) = (amount.units / @tickets, amount.units % @tickets)
   Pounds.units(each * tickets + rounded(odd * tickets, @tickets))

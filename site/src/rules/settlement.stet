@@ -1,5 +1,5 @@
 // Applies a deal's terms, in order, to what the box office took.
-import ./contract { after_term, books_of, in_order }
+import ./contract { books_of, in_order }
 import ./deal { Term, Terms }
 import ./ledger { Ledger, Payment }
 import ./money { Pounds }
@@ -72,5 +72,7 @@ pub fn pay_out(terms: [Term], costs: [Cost], sales: Sales, pot: Pounds) -> Ledge
 }
 
 pub fn outcome(terms: [Term], costs: [Cost], sales: Sales) -> Ledger {
+  claim books_of(result) == in_order(terms, costs, sales, sales.takings.units)
+
   pay_out(terms, costs, sales, sales.takings)
 }

@@ -69,6 +69,16 @@ pub fn traded(terms: [Term], guarantee: Amount, run: Run, forecast: Forecast) ->
 }
 
 fn adjusted(terms: [Term], guarantee: Amount, shift: Int) -> List<Term> {
+  // A trade keeps the terms in their order, and leaves the fees and recoveries alone.
+  claim result.size == terms.size
+  claim every i, term in terms {
+    result[i].id == term.id and match term.clause {
+      :fee(_) | :recovery(_) => result[i].clause == term.clause
+      :guarantee(was) => result[i].clause == :guarantee(Guarantee { ..was, amount: guarantee })
+      :percentage(_) => result[i].clause is :percentage(_)
+    }
+  }
+
   terms.map(term => Term { id: term.id, clause: adjusted_clause(term.clause, guarantee, shift) })
 }
 
