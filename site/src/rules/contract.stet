@@ -43,7 +43,7 @@ spec fn after_fee(books: Books, charge: Charge, sales: Sales) -> Books {
   Books { ..books, pot: books.pot - due, fees: books.fees + due }
 }
 
-pub spec fn nearest_penny(ten_thousandths: Int) -> Int { (ten_thousandths + 5000) / 10_000 }
+spec fn nearest_penny(ten_thousandths: Int) -> Int { (ten_thousandths + 5000) / 10_000 }
 
 spec fn after_recovery(books: Books, recovery: Recovery, costs: [Cost]) -> Books {
   cost = costs.first_where(cost => cost.id == recovery.cost) else return books

@@ -1,18 +1,12 @@
 // Lemmas that lead to one fact: a larger pot, or smaller fees, never leave either side with less.
 // None of this is run. It's what lets break_even.stet skip most audiences.
-import ./contract { Books, after_term, in_order, nearest_penny }
+import ./contract { Books, after_term, in_order }
 import ./deal { Clause, Term }
-import ./money { Rate }
 import ./run { Cost, Sales, Sellout }
 
 pub proof fn more_tickets_take_more(sellout: Sellout, fewer: Int, more: Int) {
   require 0 <= fewer <= more <= sellout.tickets
   claim sellout.sales(fewer).takings <= sellout.sales(more).takings
-}
-
-proof fn fee_has_no_cliff(rate: Rate, less: Int, more: Int) {
-  require 0 <= less <= more
-  claim 0 <= nearest_penny(more * rate.units) - nearest_penny(less * rate.units) <= more - less
 }
 
 spec fn is_no_worse(rich: Books, poor: Books) -> Bool {
@@ -39,15 +33,6 @@ proof fn one_term_keeps_the_lead(
 
   if clause is :percentage(scale) {
     scale.has_no_cliff(poor.pot + poor.rent, rich.pot + rich.rent)
-  }
-
-  :fee(fee) = clause else return
-  if fee.charge is :of_takings(rate) {
-    fee_has_no_cliff(rate, few.takings.units, many.takings.units)
-  }
-
-  if fee.charge is :of_remainder(rate) {
-    fee_has_no_cliff(rate, max(poor.pot, 0), max(rich.pot, 0))
   }
 }
 
