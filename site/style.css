@@ -48,7 +48,7 @@ main { padding: 0 var(--gutter) 3rem }
 }
 
 .deal-bar { display: flex; align-items: center; gap: 0.5rem; margin: 0.4rem 0 0.9rem }
-.deal-bar [role="tablist"] { flex: 1; min-width: 0 }
+.deal-bar [role="tablist"] { flex: 1; flex-wrap: wrap; row-gap: 0; min-width: 0 }
 
 .deal-name { display: inline-flex; align-items: center; text-align: left }
 
@@ -143,10 +143,12 @@ input[type="range"] { width: 100% }
 .panel tr { --row-background: var(--card) }
 .comparison th, .comparison th button { white-space: normal; text-align: right; line-height: 1.25 }
 .comparison th { padding-bottom: 0.4rem }
+.comparison th:first-child { width: 24%; text-align: left }
 .comparison [aria-current="true"] { font-weight: 700 }
 
 @media print {
   body { background: none; print-color-adjust: exact }
   .masthead .row, .deal-bar, .panel.editor, .panel.trade { display: none }
+  main { padding-block: 1rem 0 }
   .panel { break-inside: avoid }
 }

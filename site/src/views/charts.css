@@ -5,10 +5,10 @@
 
 .charts { display: grid; grid-template-columns: repeat(auto-fit, minmax(15rem, 1fr)); align-items: end; gap: 1rem 1.5rem }
 figure { --margins: 0 1.2rem 0 2.9rem; margin: 0 }
-figcaption { display: flex; flex-wrap: wrap; align-items: baseline; gap: 0 0.5rem; margin: 0 0 0.9rem }
+figcaption { margin: 0 0 0.9rem; color: var(--muted-foreground) }
 h2 { color: var(--foreground) }
 
-.plot { position: relative; height: clamp(14rem, 32vh, 24rem); margin: var(--margins); cursor: ew-resize; touch-action: pan-y; user-select: none }
+.plot { position: relative; height: clamp(14rem, 30vh, 22rem); margin: var(--margins); cursor: ew-resize; touch-action: pan-y; user-select: none }
 .plot > * { position: absolute; pointer-events: none }
 svg { width: 100%; height: 100%; overflow: visible }
 polyline { fill: none; stroke: var(--tone); stroke-width: 1.5; stroke-linejoin: round; vector-effect: non-scaling-stroke }
@@ -52,3 +52,7 @@ polygon { fill: var(--hill) }
 .key-debt::before { content: ""; border: 1px solid var(--debt); background: var(--hatching) }
 .key-forecast::before { content: ""; background: var(--muted-foreground); opacity: 0.4; clip-path: polygon(0 100%, 60% 15%, 100% 100%) }
 .legend .key-before::before { content: ""; height: 0.5rem; border-top: 2px dotted }
+
+@media print {
+  .legend .end { display: none }
+}

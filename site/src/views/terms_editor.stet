@@ -71,6 +71,11 @@ view AddTermMenu() {
     <AddTerm label="Outside fee" clause={:fee(Fee { name: "Royalties", charge: :of_takings(3) })}/>
     <AddTerm label="Guaranteed minimum" clause={:guarantee(Guarantee { amount: 1000 })}/>
     <AddTerm label="Stepped percentage" clause={:percentage(Scale { rate: 40 })}/>
+    if desk.run.costs.is_empty() {
+      <menus.MenuItem disabled>
+        "Recover a cost" <small>" (add one under Costs first)"</small>
+      </menus.MenuItem>
+    }
     for side in Side.all if desk.run.costs.any(cost => cost.side == side) {
       <menus.Submenu>
         view label() { "Recover a {side.name} cost" }
