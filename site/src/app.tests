@@ -61,3 +61,12 @@ test "every part fits a small phone" {
     expect not tab.overflows_horizontally(css(".editor"))
   }
 }
+
+test "the page goes on working if the browser won't save" {
+  tab = open_tab("/")
+  tab.set_storage_full(true)
+  tab.click("New deal")
+  enter(tab, "The deal’s name", "Mine")
+  expect deal_names(tab)[3..] == ["Mine"]
+  expect tab.has_text(role(:alert), "couldn't be saved")
+}
