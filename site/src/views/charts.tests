@@ -1,5 +1,8 @@
 import test_tabs { BrowserTab, css }
-import ../page_helpers { offer, open_deal }
+import ../page_helpers { offer, open_deal, open_plan, small_plan }
+import ../rules/fixtures { guarantee }
+import ../rules/forecast { Forecast }
+import ../rules/plan { Plan }
 
 with test_tabs
 
@@ -48,4 +51,24 @@ test "dragging settles an audience, stops at each end, and ends when it's let go
   tab.point_at(plot, 10.0, 40.0)
   expect tab.is_visible("Offer · 1,000 tickets · 100% full")
   expect tab.texts(css(".cursor b")) == ["£2,400", "£1,600"]
+}
+
+test "the forecast's hill peaks at the likeliest audience, where the cursor starts" {
+  tab = open_plan(Plan {
+    ..small_plan(offer()),
+    forecast: Forecast { worst: 11, likeliest: 30, best: 89 },
+  })
+
+  hill = tab.attribute(css(".chart-company polygon"), "points") else ""
+  for point in ["10.00,100.00", "20.00,92.00", "30.00,84.00", "60.00,92.00", "90.00,100.00"] {
+    expect hill.contains(" {point} ")
+  }
+
+  // The company is paid £550 there, and so loses £2,450.
+  expect tab.attribute(css(".chart-company .cursor"), "style") == "left: 30%;"
+  expect tab.attribute(css(".chart-company .dot"), "style") == "top: 64.5%;"
+}
+
+test "a debt that a sellout can't clear covers the whole chart" {
+  expect open_deal([guarantee(10_250)]).attribute(css(".debt-zone"), "style") == "width: 100%;"
 }

@@ -1,5 +1,6 @@
 import test_tabs { css, open_tab }
 import ../page_helpers { enter, offer, open_deal, shares }
+import ../rules/fixtures { guarantee, posters, recovery }
 
 with test_tabs
 
@@ -48,4 +49,12 @@ test "an exact audience can be typed, from nobody to a sellout" {
   enter(tab, "Tickets sold", "1001")
   expect tab.is_visible("Tickets sold has to be a whole number from 0 to 1,000.")
   expect tab.value("Audience") == "0"
+}
+
+test "what the company recovers is set against its shortfall" {
+  tab = open_deal([recovery(posters), guarantee(2000)])
+  tab.type("Audience", "100")
+  expect tab.texts(css(".statement .tag")) == ["Company", "Venue", "Company"]
+  expect tab.texts(css(".statement .amount"))[1..] == ["£400.00", "£2,000.00", "−£1,400.00"]
+  expect tab.texts(css(".debt-notice strong")) == ["The company owes £1,000.00."]
 }
