@@ -8,6 +8,7 @@ test "a link gives back the plan that was put in it" (plan: Plan) {
 test "a link that was edited to break a rule is refused" {
   (honest, edited) = each(
     (`"cost":5`, `"cost":2`),
+    (`"cost":5`, `"cost":7`),
     (`"rate":40.00`, `"rate":140.00`),
     (`"seats":120`, `"seats":0`),
     (`"worst":10`, `"worst":99`),

@@ -7,22 +7,30 @@ import ./rules/fixtures {
 }
 import ./rules/forecast { Forecast }
 import ./rules/plan { Deal, Plan }
+import ./rules/run { Run }
 
 pub fn offer() -> List<Clause> {
   [commission(5), guarantee(1800), recovery(technician), percentage(40)]
 }
 
 // Its first deal has these clauses, and its second is an even split. It expects half a house.
-pub fn small_plan(clauses: [Clause]) -> Plan {
-  Plan {
-    run: small_run(),
-    forecast: Forecast { worst: 50, likeliest: 50, best: 50 },
-    deals: [
-      Deal { id: 0, name: "Offer", terms: numbered(clauses) },
-      Deal { id: 1, name: "Halves", terms: numbered([percentage(50)]) },
-    ],
-  }
+pub fn small_plan(clauses: [Clause]) -> Plan { plan_for(small_run(), clauses) }
+
+pub fn plan_for(run: Run, clauses: [Clause]) -> Plan {
+  Plan(run, Forecast { worst: 50, likeliest: 50, best: 50 }, [
+    Deal { id: 0, name: "Offer", terms: numbered(clauses) },
+    Deal { id: 1, name: "Halves", terms: numbered([percentage(50)]) },
+  ])
 }
+
+// A plan as version 1 wrote it. Its deal recovers cost 0, and also cost 1, which the run doesn't
+// have.
+pub const old_plan_with_stray =
+  `{"run":{"seats":50,"prices":[{"name":"All","shows":20,"ticket":10}],`
+    + `"costs":[{"id":0,"name":"Technician","side":"venue","amount":500}]},`
+    + `"forecast":{"worst":50,"likeliest":50,"best":50},`
+    + `"deals":[{"id":0,"name":"Old","terms":[{"id":0,"clause":{"recovery":{"cost":1}}},`
+    + `{"id":1,"clause":{"recovery":{"cost":0}}}]}]}`
 
 pub fn open_plan(plan: Plan) -> BrowserTab {
   tab = open_blank_tab()

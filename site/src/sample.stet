@@ -54,23 +54,19 @@ const companys_counter = after_fees([
 
 const flat_hire = after_fees([:guarantee(Guarantee { amount: 9200 })])
 
-pub const sample_plan = Plan {
-  run: sample_run,
-  forecast: Forecast { worst: 10, likeliest: 60, best: 95 },
-  deals: [
-    Deal { id: 0, name: "Venue’s offer", terms: venues_offer },
-    Deal { id: 1, name: "Company’s counter", terms: companys_counter },
-    Deal { id: 2, name: "Flat hire", terms: flat_hire },
-  ],
-}
+pub const sample_plan = Plan(sample_run, Forecast { worst: 10, likeliest: 60, best: 95 }, [
+  Deal { id: 0, name: "Venue’s offer", terms: venues_offer },
+  Deal { id: 1, name: "Company’s counter", terms: companys_counter },
+  Deal { id: 2, name: "Flat hire", terms: flat_hire },
+])
 
 // A bare three-week run, for someone who wants none of the sample's figures.
-pub const blank_plan = Plan {
-  run: Run {
+pub const blank_plan = Plan(
+  Run {
     title: "Untitled show",
     seats: 100,
     prices: [Price { name: "All shows", shows: 23, ticket: 12 }],
   },
-  forecast: Forecast { worst: 10, likeliest: 45, best: 90 },
-  deals: [Deal { id: 0, name: "First offer", terms: [] }],
-}
+  Forecast { worst: 10, likeliest: 45, best: 90 },
+  [Deal { id: 0, name: "First offer", terms: [] }],
+)

@@ -1,6 +1,6 @@
 // The page at its limits, and under random use.
 import test_tabs { BrowserTab, css, open_tab }
-import ./page_helpers { enter, offer, open_plan, shares, small_plan }
+import ./page_helpers { enter, offer, open_plan, plan_for, shares }
 import ./rules/fixtures { largest_run }
 import ./rules/money { Pounds }
 import ./rules/plan { Plan }
@@ -22,7 +22,7 @@ fn expect_sound(tab: BrowserTab) {
 
 test "the largest run is settled to the penny" {
   // It has no costs to recover, so the venue gets 40% of 95%.
-  tab = open_plan(Plan { ..small_plan(offer()), run: largest_run() })
+  tab = open_plan(plan_for(largest_run(), offer()))
   enter(tab, "Tickets sold", "23,999,999")
   expect shares(tab)[..3] == ["£23,999,999,000.00", "£1,199,999,950.00", "£9,119,999,620.00"]
   expect_sound(tab)
@@ -30,7 +30,7 @@ test "the largest run is settled to the penny" {
 
 test "so is one free seat" {
   run = Run { seats: 1, prices: [Price { name: "Free", shows: 1, ticket: 0 }] }
-  tab = open_plan(Plan { ..small_plan(offer()), run })
+  tab = open_plan(plan_for(run, offer()))
   expect shares(tab) == ["£0.00", "£0.00", "£1,800.00", "−£1,800.00"]
   expect_sound(tab)
 }

@@ -2,7 +2,7 @@
 import json { Json }
 import ./deal { Clause, Term, Terms, max_terms, repeats }
 import ./forecast { Forecast }
-import ./run { Cost, Id, Name, Run, Side }
+import ./run { Cost, Discounts, Id, Name, Prices, Run, Seats, Side }
 
 // There's a colour for each id, and more lines than this would crowd the chart.
 pub const max_deals = 6
@@ -15,8 +15,41 @@ pub type Deals = List<Deal>
     every j in 0..i { it[i].id != it[j].id }
   }
 
-pub data Plan { run: Run, forecast: Forecast, deals: Deals }
-pub Plan is Json
+pub type Plan { pub readonly run: Run, pub forecast: Forecast, pub readonly deals: Deals }
+  // Every recovery names one of the run's costs. A stray one would attach itself to the next cost
+  // that's given its id.
+  claim every deal in @deals {
+    every term in deal.terms {
+      if term.clause is :recovery(recovery) {
+        any cost in @run.costs { cost.id == recovery.cost }
+      }
+    }
+  }
+
+// Version 1 allowed stray recoveries, so one may be saved in a browser or sent in a link. It paid
+// nothing, so it's dropped, and the rest of that person's work is kept.
+pub Plan is Json {
+  is_saved = true
+  version = 2
+  fn upgrade(take old: PlanV1) -> Plan { Plan(old.run, old.forecast, old.deals) }
+}
+
+data PlanV1 { run: Run, forecast: Forecast, deals: Deals }
+pub PlanV1 is Json
+
+// Stray recoveries are left out.
+pub fn Plan.new(run: Run, forecast: Forecast, deals: Deals) -> Plan {
+  Plan { run, forecast, deals: deals.map(deal => deal.recovering_only(run.costs)) }
+}
+
+// The same deal, less its recoveries of any other cost.
+fn Deal.recovering_only(self, costs: [Cost]) -> Deal {
+  Deal { ..self, terms: @terms.filter(term => not is_stray(term, costs)) }
+}
+
+fn is_stray(term: Term, costs: [Cost]) -> Bool {
+  term.clause is :recovery(recovery) and not costs.any(cost => cost.id == recovery.cost)
+}
 
 // The smallest id that isn't taken.
 pub fn free_id(taken: [Int]) -> Int {
@@ -28,7 +61,21 @@ pub fn free_id(taken: [Int]) -> Int {
   id
 }
 
+pub fn Plan.set_title(edit self, title: Name) { @run.title = title }
+
+pub fn Plan.set_seats(edit self, seats: Seats) { @run.seats = seats }
+
+pub fn Plan.set_prices(edit self, take prices: Prices) { @run.prices = prices }
+
+pub fn Plan.set_discounts(edit self, discounts: Discounts) { @run.discounts = discounts }
+
 pub fn Plan.add_cost(edit self, side: Side) {
+  // There's one more cost, and no deal recovers it unasked.
+  claim @run.costs.size == old @run.costs.size + 1
+  claim every deal in @deals {
+    every term in deal.terms { not term.recovers(@run.costs[@run.costs.size - 1].id) }
+  }
+
   id = free_id(@run.costs.map(cost => Int(cost.id)))
   @run.costs = @run.costs + [Cost { id, name: "Cost {id + 1}", side, amount: 0 }]
 }
@@ -37,14 +84,22 @@ pub fn Plan.replace_cost(edit self, new_cost: Cost) {
   @run.costs = @run.costs.map(cost => if cost.id == new_cost.id { new_cost } else { cost })
 }
 
-// Its recoveries go with it. Otherwise they would attach to the next cost that's given its id.
 pub fn Plan.remove_cost(edit self, id: Id) {
-  @run.costs = @run.costs.filter(cost => cost.id != id)
-  @deals =
-    @deals.map(deal => Deal { ..deal, terms: deal.terms.filter(term => not term.recovers(id)) })
+  // Its recoveries go with it, and no other term does.
+  claim @run.costs == (old @run.costs).filter(cost => cost.id != id)
+  claim @deals.size == old @deals.size
+  claim every i, deal in old @deals {
+    @deals[i].terms == deal.terms.filter(term => not term.recovers(id))
+  }
+
+  costs = @run.costs.filter(cost => cost.id != id)
+  @deals = @deals.map(deal => deal.recovering_only(costs))
+  @run.costs = costs
 }
 
-pub fn Plan.replace_deal(edit self, new_deal: Deal) {
+// Here and in `add_deal`, another tab may have removed a cost since the terms were read.
+pub fn Plan.replace_deal(edit self, edited: Deal) {
+  new_deal = edited.recovering_only(@run.costs)
   @deals = @deals.map(deal => if deal.id == new_deal.id { new_deal } else { deal })
 }
 
@@ -77,7 +132,7 @@ pub fn Plan.add_deal(edit self, name: Name, terms: Terms) {
   require @deals.size < max_deals
 
   id = free_id(@deals.map(deal => Int(deal.id)))
-  @deals.push(Deal { id, name: @unused_name(name), terms })
+  @deals.push(Deal { id, name: @unused_name(name), terms }.recovering_only(@run.costs))
 }
 
 fn Plan.unused_name(self, wanted: Name) -> Name {

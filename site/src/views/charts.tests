@@ -2,7 +2,6 @@ import test_tabs { BrowserTab, css }
 import ../page_helpers { offer, open_deal, open_plan, small_plan }
 import ../rules/fixtures { guarantee }
 import ../rules/forecast { Forecast }
-import ../rules/plan { Plan }
 
 with test_tabs
 
@@ -54,10 +53,9 @@ test "dragging settles an audience, stops at each end, and ends when it's let go
 }
 
 test "the forecast's hill peaks at the likeliest audience, where the cursor starts" {
-  tab = open_plan(Plan {
-    ..small_plan(offer()),
-    forecast: Forecast { worst: 11, likeliest: 30, best: 89 },
-  })
+  var plan = small_plan(offer())
+  plan.forecast = Forecast { worst: 11, likeliest: 30, best: 89 }
+  tab = open_plan(plan)
 
   hill = tab.attribute(css(".chart-company polygon"), "points") else ""
   for point in ["10.00,100.00", "20.00,92.00", "30.00,84.00", "60.00,92.00", "90.00,100.00"] {

@@ -8,7 +8,7 @@ import ./inputs { AddButton, CountField, MoneyField, NameField, RateField, Remov
 fn change_prices(make_change: fn(edit List<Price>)) {
   var prices: List<Price> = desk.run.prices
   make_change(edit prices)
-  desk.change(plan => plan.run.prices = prices)
+  desk.change(plan => plan.set_prices(prices))
 }
 
 fn change_discounts(make_change: fn(edit List<Discount>)) {
@@ -16,7 +16,7 @@ fn change_discounts(make_change: fn(edit List<Discount>)) {
   make_change(edit discounts)
   valid = Discounts.of(discounts)
     else return refuse("Together, the discounts can’t cover more than 100% of the tickets.")
-  desk.change(plan => plan.run.discounts = valid)
+  desk.change(plan => plan.set_discounts(valid))
 }
 
 fn add_price() {
@@ -38,7 +38,7 @@ pub view HouseEditor() {
       <NameField
         label="Show"
         name={desk.run.title}
-        on.set={desk.change(plan => plan.run.title = value)}
+        on.set={desk.change(plan => plan.set_title(value))}
       />
     </label>
     <label>
@@ -47,7 +47,7 @@ pub view HouseEditor() {
         label="Seats"
         count={desk.run.seats}
         most={max_seats}
-        on.set={desk.change(plan => plan.run.seats = value)}
+        on.set={desk.change(plan => plan.set_seats(value))}
       />
     </label>
   </div>

@@ -1,3 +1,5 @@
+import codec
+import json
 import test_tabs { open_tab }
 import ../page_helpers { deal_names, enter, offer, open_deal, shares, small_plan }
 
@@ -31,6 +33,13 @@ test "a link asks before it replaces someone's work" {
 
 test "a link that's cut short is reported" {
   tab = open_tab(link_to(small_plan(offer()), "/")[..200])
+  expect tab.is_visible("That link is cut short or damaged, so it wasn’t opened.")
+  expect deal_names(tab).size == 3
+}
+
+test "so is one whose deal recovers a cost that its run doesn't have" {
+  text = json.encode(small_plan(offer())).replace(`"cost":1`, `"cost":0`)
+  tab = open_tab("/#{marker}{codec.base64_url(text)}")
   expect tab.is_visible("That link is cut short or damaged, so it wasn’t opened.")
   expect deal_names(tab).size == 3
 }
