@@ -1,5 +1,5 @@
 // Finds the audience at which each side starts to earn, and at which the company stops owing.
-import ./contract { in_order }
+import ./contract { paid }
 import ./deal { Term }
 import ./money { Pounds }
 import ./more_money { more_tickets_take_more, all_terms_keep_the_lead }
@@ -28,14 +28,6 @@ pub fn milestones(terms: [Term], run: Run) -> Milestones {
     company_even: audience_needed(terms, run.costs, sellout, :company, run.costs_of(:company)),
     venue_even: audience_needed(terms, run.costs, sellout, :venue, run.costs_of(:venue)),
   }
-}
-
-spec fn paid(terms: [Term], costs: [Cost], sellout: Sellout, side: Side, tickets: Int) -> Int {
-  require 0 <= tickets <= sellout.tickets
-
-  sales = sellout.sales(tickets)
-  books = in_order(terms, costs, sales, sales.takings.units)
-  if side == :venue { books.rent + books.venue_extras } else { books.company_costs + books.pot }
 }
 
 // Every audience from `point` up is enough, and one ticket fewer isn't.

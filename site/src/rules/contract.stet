@@ -2,7 +2,7 @@
 // is run. The settlement is proved to agree with it, and the lemmas reason about it.
 import ./deal { Charge, Clause, Recovery, Term }
 import ./ledger { Ledger }
-import ./run { Cost, Sales }
+import ./run { Cost, Sales, Sellout, Side }
 
 pub spec data Books { pot: Int, fees: Int, rent: Int, venue_extras: Int, company_costs: Int }
 
@@ -14,6 +14,15 @@ pub spec fn books_of(ledger: Ledger) -> Books {
     venue_extras: ledger.venue_extras.units,
     company_costs: ledger.company_costs.units,
   }
+}
+
+// What a side ends up with if this many tickets are sold. It's negative if the company owes money.
+pub spec fn paid(terms: [Term], costs: [Cost], sellout: Sellout, side: Side, tickets: Int) -> Int {
+  require 0 <= tickets <= sellout.tickets
+
+  sales = sellout.sales(tickets)
+  books = in_order(terms, costs, sales, sales.takings.units)
+  if side == :venue { books.rent + books.venue_extras } else { books.company_costs + books.pot }
 }
 
 // The books once each term has paid out of `pot`, from the first to the last.

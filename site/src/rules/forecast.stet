@@ -1,7 +1,8 @@
 // How full the run is likely to be, and what each side can therefore expect.
 import ./deal { Term }
+import ./expectation { debt_odds_below, expected_pence, odds_below, paid_at, weighted_pay_below }
 import ./money { Pounds }
-import ./run { Fullness, Run, Side }
+import ./run { Fullness, Cost, Run, Sellout, Side }
 import ./settlement { outcome }
 
 // The odds rise in a straight line from the worst case to the likeliest, and then fall to the best.
@@ -30,19 +31,49 @@ pub fn Forecast.odds(self, fullness: Fullness) -> Int {
   (min(fullness, @likeliest) - @worst + 1) * (@best - max(fullness, @likeliest) + 1)
 }
 
+// Each side of the peak is a straight line, down to nothing just outside the worst or the best
+// case.
+pub proof fn Forecast.odds_are_straight(self, fullness: Fullness) {
+  spec peak = @odds(@likeliest)
+  claim if @worst <= fullness <= @likeliest {
+    @odds(fullness) * (@likeliest - @worst + 1) == peak * (fullness - @worst + 1)
+  }
+
+  claim if @likeliest <= fullness <= @best {
+    @odds(fullness) * (@best + 1 - @likeliest) == peak * (@best + 1 - fullness)
+  }
+}
+
 fn Forecast.total_odds(self) -> Int {
+  claim result == odds_below(self, @best + 1) and result > 0
+
   var total = 0
-  for fullness in @worst..=@best { total += @odds(fullness) }
+  for fullness in @worst..=@best {
+    invariant total == odds_below(self, fullness)
+
+    total += @odds(fullness)
+  }
 
   total
 }
 
 // What a side is paid on average, before its own costs, to the nearest penny.
 pub fn Forecast.expected_income(self, terms: [Term], run: Run, side: Side) -> Pounds {
+  spec house = run.sellout()
+  claim result.units == expected_pence(self, terms, run.costs, house, side)
+
+  // That's within half a penny of the exact average.
+  spec all_odds = odds_below(self, @best + 1)
+  spec all_pay = weighted_pay_below(self, @best + 1, terms, run.costs, house, side)
+  claim (result.units * all_odds - all_pay).abs() * 2 <= all_odds
+
   sellout = run.sellout()
   var weighted: i128 = 0
   for fullness in @worst..=@best {
+    invariant weighted == weighted_pay_below(self, fullness, terms, run.costs, house, side)
+
     paid = outcome(terms, run.costs, sellout.sales_at(fullness)).paid_to(side)
+    prove paid.units == paid_at(terms, run.costs, house, side, fullness)
     weighted += i128(paid.units) * @odds(fullness)
   }
 
@@ -53,9 +84,23 @@ pub fn Forecast.expected_income(self, terms: [Term], run: Run, side: Side) -> Po
 
 // The percentage chance that the company owes money. It's rounded up, so that no risk shows as 0%.
 pub fn Forecast.chance_of_debt(self, terms: [Term], run: Run) -> Int {
+  spec house = run.sellout()
+  spec all_odds = odds_below(self, @best + 1)
+  spec debt_odds = debt_odds_below(self, @best + 1, terms, run.costs, house)
+  claim (result - 1) * all_odds < debt_odds * 100 <= result * all_odds
+
+  // The company is never told that it's safe when a case in the forecast leaves it owing.
+  claim (result == 0) == every fullness in @worst..=@best {
+    paid_at(terms, run.costs, house, :company, fullness) >= 0
+  }
+
+  claim 0 <= result <= 100
+
   sellout = run.sellout()
   var odds = 0
   for fullness in @worst..=@best {
+    invariant odds == debt_odds_below(self, fullness, terms, run.costs, house)
+
     if outcome(terms, run.costs, sellout.sales_at(fullness)).debt() > 0 { odds += @odds(fullness) }
   }
 
