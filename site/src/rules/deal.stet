@@ -38,6 +38,11 @@ pub type Terms = List<Term>
   }
 
 pub fn guarantee_in(terms: [Term]) -> Guarantee? {
+  claim match result {
+    some(found) => any term in terms { term.clause == :guarantee(found) }
+    none => every term in terms { term.clause is not :guarantee(_) }
+  }
+
   for term in terms {
     if term.clause is :guarantee(guarantee) { return guarantee }
   }

@@ -23,6 +23,8 @@ pub spec fn expected_pence(
   house: Sellout,
   side: Side,
 ) -> Int {
+  opaque
+
   odds = odds_below(forecast, forecast.best + 1)
   pay = weighted_pay_below(forecast, forecast.best + 1, terms, costs, house, side)
   pence = (pay.abs() + odds / 2) / odds
