@@ -1,43 +1,57 @@
 // The page at its limits, and under random use.
+import json
 import test_tabs { BrowserTab, css, open_tab }
+import ./audit { audience_slider, expect_sound }
 import ./page_helpers { enter, offer, open_plan, plan_for, shares }
-import ./rules/fixtures { largest_run }
-import ./rules/money { Pounds }
-import ./rules/plan { Plan }
+import ./rules/fixtures { busy_terms, largest_run, small_run }
+import ./rules/forecast { Forecast }
+import ./rules/plan { Deal, Plan }
 import ./rules/run { Price, Run }
+import ./sample { sample_plan }
 
 with test_tabs
 
-fn read_money(text: Str) -> Pounds {
-  Pounds.read(text.replace("£", "").replace(",", "").replace("−", "-")) else panic("that's money")
-}
-
-fn expect_sound(tab: BrowserTab) {
-  figures = shares(tab).map(text => read_money(text))
-  [takings, fees, venue, company] = figures else panic("there are four figures")
-  expect fees + venue + company == takings
-  expect tab.count(css(".debt-notice")) == if company < 0 { 1 } else { 0 }
-  expect tab.count(css("polyline.chosen")) == 2
+// Checks each deal at the audience that's showing, and then from an empty house to a sellout.
+fn expect_all_sound(tab: BrowserTab, plan: Plan) {
+  for at, deal in plan.deals {
+    tab.click(css(".deal-bar [role=tab]:nth-child({at + 1})"))
+    expect_sound(tab, deal.terms, plan.run)
+    for fullness in [0, 15, 100] {
+      tab.type(audience_slider(), "{plan.run.sellout().tickets_at(fullness)}")
+      expect_sound(tab, deal.terms, plan.run)
+    }
+  }
 }
 
 test "the largest run is settled to the penny" {
   // It has no costs to recover, so the venue gets 40% of 95%.
-  tab = open_plan(plan_for(largest_run(), offer()))
+  plan = plan_for(largest_run(), offer())
+  tab = open_plan(plan)
   enter(tab, "Tickets sold", "23,999,999")
   expect shares(tab)[..3] == ["£23,999,999,000.00", "£1,199,999,950.00", "£9,119,999,620.00"]
-  expect_sound(tab)
+  expect_all_sound(tab, plan)
 }
 
 test "so is one free seat" {
   run = Run { seats: 1, prices: [Price { name: "Free", shows: 1, ticket: 0 }] }
-  tab = open_plan(plan_for(run, offer()))
+  plan = plan_for(run, offer())
+  tab = open_plan(plan)
   expect shares(tab) == ["£0.00", "£0.00", "£1,800.00", "−£1,800.00"]
-  expect_sound(tab)
+  expect_all_sound(tab, plan)
 }
 
 test "any plan that a link could hold is shown, and adds up" (plan: Plan) {
   set_time_limit(5m)
-  expect_sound(open_plan(plan))
+  shown = plan.deals.first_where(deal => deal.id == 0) else plan.deals[0]
+  expect_sound(open_plan(plan), shown.terms, plan.run)
+}
+
+// A generated Plan seldom has more than two terms in a deal.
+test "so is a deal with every kind of term, in any order" {
+  set_time_limit(5m)
+  deal = Deal { id: 0, name: "Busy", terms: busy_terms(each(0..32)) }
+  plan = Plan(small_run(), Forecast { worst: 10, likeliest: 45, best: 90 }, [deal])
+  expect_all_sound(open_plan(plan), plan)
 }
 
 test "the page adds up after random use" {
@@ -45,5 +59,6 @@ test "the page adds up after random use" {
   tab = open_tab("/")
   tab.run_random_steps(80)
   tab.reload()
-  expect_sound(tab)
+  saved = tab.stored(:local, "plan") else panic("some step changed the plan")
+  expect_all_sound(tab, json.decode<Plan>(saved))
 }

@@ -1,8 +1,9 @@
 // Runs and deals with round numbers, so that a test's answers can be worked out by hand.
+import random
 import ./deal { Clause, Fee, Guarantee, Recovery, Term }
-import ./money { Amount, Rate }
+import ./money { Amount, Percentage, Pounds, Rate }
 import ./run { Cost, Id, Price, Run }
-import ./scale { Scale }
+import ./scale { Scale, Step }
 
 pub const technician = 1
 pub const posters = 3
@@ -40,4 +41,27 @@ pub fn percentage(rate: Rate) -> Clause { :percentage(Scale { rate }) }
 
 pub fn numbered(clauses: [Clause]) -> List<Term> {
   List.filled_by(clauses.size, i => Term { id: i, clause: clauses[i] })
+}
+
+// Every kind of term, for `small_run`, with odd figures and in any order. The ids are shuffled with
+// them, as they are once terms have been dragged.
+pub fn busy_terms(seed: Int) -> List<Term> {
+  var dice = random.new(seed)
+  step = Step {
+    above: Pounds.units(dice.below(600_000)),
+    rate: Percentage.units(dice.below(10_001)),
+  }
+
+  var terms = numbered([
+    commission(Percentage.units(dice.below(1000))),
+    :fee(Fee { name: "Royalties", charge: :of_remainder(Percentage.units(dice.below(1000))) }),
+    :fee(Fee { name: "Booking", charge: :per_ticket(Pounds.units(dice.below(100))) }),
+    :fee(Fee { name: "Listing", charge: :flat(Pounds.units(dice.below(50_000))) }),
+    guarantee(Pounds.units(dice.below(400_000)), is_on_top: dice.below(2) == 0),
+    recovery(technician, cap: Pounds.units(dice.below(70_000))),
+    recovery(posters),
+    :percentage(Scale { rate: Percentage.units(dice.below(10_001)), steps: [step] }),
+  ])
+  dice.shuffle(edit terms)
+  terms
 }
