@@ -59,5 +59,8 @@ pub fn scale_in(terms: [Term]) -> Scale? {
 }
 
 pub fn Term.recovers(self, cost: Id) -> Bool {
+  // Other claims rest on this, and would say nothing if it missed a recovery.
+  claim result == any cap: Amount? { @clause == :recovery(Recovery { cost, cap }) }
+
   @clause is :recovery(recovery) and recovery.cost == cost
 }

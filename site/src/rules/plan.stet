@@ -20,9 +20,7 @@ pub type Plan { pub readonly run: Run, pub forecast: Forecast, pub readonly deal
   // that's given its id.
   claim every deal in @deals {
     every term in deal.terms {
-      if term.clause is :recovery(recovery) {
-        any cost in @run.costs { cost.id == recovery.cost }
-      }
+      if term.clause is :recovery(recovery) { any cost in @run.costs { cost.id == recovery.cost } }
     }
   }
 
@@ -39,11 +37,30 @@ pub PlanV1 is Json
 
 // Stray recoveries are left out.
 pub fn Plan.new(run: Run, forecast: Forecast, deals: Deals) -> Plan {
+  claim result.run == run and result.forecast == forecast and result.deals.size == deals.size
+  claim every i, deal in deals { loses_only_strays(deal, result.deals[i], run.costs) }
+
   Plan { run, forecast, deals: deals.map(deal => deal.recovering_only(run.costs)) }
+}
+
+spec fn loses_only_strays(before: Deal, after: Deal, costs: [Cost]) -> Bool {
+  after.id == before.id
+    and after.name == before.name
+    and after.terms == before.terms.filter(term => fits(term, costs))
+}
+
+spec fn fits(term: Term, costs: [Cost]) -> Bool {
+  if term.clause is :recovery(recovery) {
+    any cost in costs { cost.id == recovery.cost }
+  } else {
+    true
+  }
 }
 
 // The same deal, less its recoveries of any other cost.
 fn Deal.recovering_only(self, costs: [Cost]) -> Deal {
+  claim loses_only_strays(self, result, costs)
+
   Deal { ..self, terms: @terms.filter(term => not is_stray(term, costs)) }
 }
 
@@ -117,6 +134,11 @@ table usual_place(clause: Clause) -> Int {
 // A new term goes where its kind usually does, and can be moved from there.
 pub fn Deal.add_term(edit self, clause: Clause) {
   require @can_take(clause)
+
+  // The other terms stay as they were, in their order.
+  claim any at in 0..@terms.size {
+    @terms[at].clause == clause and @terms.without(at) == old @terms
+  }
 
   at = @terms.find_where(term => usual_place(term.clause) > usual_place(clause)) else @terms.size
   @terms.insert(at, Term { id: free_id(@terms.map(term => Int(term.id))), clause })

@@ -1,7 +1,7 @@
 // Applies a deal's terms, in order, to what the box office took.
 import ./contract { books_of, in_order }
 import ./deal { Term, Terms }
-import ./ledger { Ledger, Payment }
+import ./ledger { Account, Ledger, Payment }
 import ./money { Pounds }
 import ./run { Cost, Costs, Sales }
 
@@ -15,6 +15,13 @@ pub fn settle(terms: Terms, costs: Costs, sales: Sales) -> Settlement {
   claim result.closing.venue() + result.closing.company() + result.closing.fees == sales.takings
   claim result.lines.sum(line => line.payment.amount.units) + result.closing.pot.units
     == sales.takings.units
+
+  // Each of the three gets just what its own lines pay, and the company the balance too.
+  claim result.closing.fees.units == paid_into(result.lines, :fees)
+  claim result.closing.venue().units
+    == paid_into(result.lines, :rent) + paid_into(result.lines, :venue_extras)
+  claim result.closing.company().units
+    == paid_into(result.lines, :company_costs) + result.closing.pot.units
 
   // The terms apply in order. Each is worked out from what those above it have left.
   claim books_of(result.closing) == in_order(terms, costs, sales, sales.takings.units)
@@ -57,6 +64,10 @@ pub fn settle(terms: Terms, costs: Costs, sales: Sales) -> Settlement {
   }
 
   Settlement { sales, lines, closing: ledger }
+}
+
+spec fn paid_into(lines: [Line], account: Account) -> Int {
+  lines.sum(line => if line.payment.account == account { line.payment.amount.units } else { 0 })
 }
 
 // The closing ledger without its lines, for charts and searches, which need thousands of them.
