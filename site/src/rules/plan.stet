@@ -20,7 +20,9 @@ pub type Plan { pub readonly run: Run, pub forecast: Forecast, pub readonly deal
   // that's given its id.
   claim every deal in @deals {
     every term in deal.terms {
-      if term.clause is :recovery(recovery) { any cost in @run.costs { cost.id == recovery.cost } }
+      if term.clause is :recovery(recovery) {
+        any cost in @run.costs { cost.id == recovery.cost }
+      }
     }
   }
 
