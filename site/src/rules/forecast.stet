@@ -48,11 +48,7 @@ fn Forecast.total_odds(self) -> Int {
   claim result == odds_below(self, @best + 1) and result > 0
 
   var total = 0
-  for fullness in @worst..=@best {
-    invariant total == odds_below(self, fullness)
-
-    total += @odds(fullness)
-  }
+  for fullness in @worst..=@best { total += @odds(fullness) }
 
   total
 }

@@ -24,8 +24,6 @@ proof fn cases_pay_no_less(offer: Offer, end: Int) {
   sales = offer.house.sales(offer.house.tickets_at(end - 1))
   terms_keep_the_venue_ahead(offer, sales, offer.terms.size)
   prove raised[..offer.terms.size] == raised and offer.terms[..offer.terms.size] == offer.terms
-  prove paid_at(raised, offer.costs, offer.house, :venue, end - 1)
-    >= paid_at(offer.terms, offer.costs, offer.house, :venue, end - 1)
 }
 
 // The venue has had no less, and others no more. It can have recovered less of its costs, but only
@@ -54,8 +52,8 @@ proof fn terms_keep_the_venue_ahead(offer: Offer, sales: Sales, count: Int) {
   low_before = in_order(offer.terms[..count - 1], offer.costs, sales, sales.takings.units)
   prove high
     == after_term(high_before, moved_clause(clause, offer.guarantee, 0), offer.costs, sales)
-  prove low == after_term(low_before, clause, offer.costs, sales)
   if clause is :guarantee(_) {
+    // A deal has just one guarantee, so nothing above it has changed.
     prove high_before == low_before
   } else {
     prove moved_clause(clause, offer.guarantee, 0) == clause
@@ -77,6 +75,5 @@ proof fn one_term_keeps_the_venue_ahead(
     (one, other) = (high.pot + high.rent, low.pot + low.rent)
     scale.has_no_cliff(min(one, other), max(one, other))
     scale.has_no_cliff(min(other, 0), max(other, 0))
-    prove scale.exact_share(0) == 0
   }
 }

@@ -89,7 +89,6 @@ pub fn Run.sellout(self) -> Sellout {
     0,
     max_ticket_amount.units * max_shows,
   )
-  proof sum_bounds(@prices, price => price.shows, 1, max_shows)
   face_value = @prices.sum(price => price.ticket * price.shows) * @seats
   Sellout {
     tickets: @seats * @shows(),

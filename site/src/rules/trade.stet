@@ -24,6 +24,7 @@ fn shift_for(terms: Terms, guarantee: Amount, run: Run, forecast: Forecast) -> I
   spec most = high
   if income_with(terms, guarantee, high, run, forecast) < target { return none }
   while low < high {
+    // `high` is always enough, and the shift just below `low` never is.
     invariant least <= low <= high <= most and offer.holds_at(high)
     invariant low == least or not offer.holds_at(low - 1)
 
