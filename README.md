@@ -7,6 +7,10 @@ A web page for an Edinburgh fringe venue and a visiting company who are bargaini
     stet prove
     stet release        # writes the site to site/dist
 
+## An open question
+
+Should a trade be refused whenever a share of 100% falls short? It is today, though in one odd order a smaller share can do better: the percentage, then a recovery of a venue's cost, then a guarantee that counts towards the percentage. There a larger share leaves less to recover. The refusal changes nothing, and the figures can still be typed under Terms. site/src/rules/trade.tests has an example.
+
 ## Using it
 
 It opens on a made-up sample. Change that, or choose **Start over**.
@@ -27,28 +31,44 @@ The brief leaves these open, so check them against your contract.
 - Fees and the guarantee are due even if the pot is empty, and the company owes the shortfall. A cost is only recovered from what's there.
 - The percentage is taken from the pot, plus any guarantee that has been paid towards it. Each step's rate applies only to the money above that step.
 - A deal has at most one guarantee, one percentage, and one recovery of each cost.
+- A recovery has to name one of the run's costs, and goes when that cost is removed. A link that breaks this is refused. A plan that was saved or sent before this rule still opens, less any such recovery, which paid nothing.
 - Every audience has the same mix of prices and discounts. There's no VAT, unless you add it as a fee.
 - A side breaks even at the audience from which it covers its own costs all the way to a sellout. The debt's threshold is found in the same way, so an odd deal may also be clear at some smaller audiences. The count of tickets is exact, and the percentage is rounded.
-- Expected income is an average over each whole percentage of the house. The odds rise in a straight line from the worst case to the likeliest, and fall to the best.
+- Expected income is an average over each whole percentage of the house. The odds rise in a straight line from the worst case to the likeliest, and fall to the best. The chance of a debt uses the same cases, and is rounded up.
 - A trade moves every step by the same hundredths of a percent, between 0% and 100%, and rounds in the venue's favour. It's refused if 100% isn't enough. If a higher guarantee leaves the venue ahead even at 0%, the page says so.
 
 ## What's proved
 
-These hold for every call that returns. The code is in site/src/rules, where contract.stet says what each term means apart from the code that pays it.
+These hold for every call that returns, and stop at the figures that are handed to the page. The code is in site/src/rules. There contract.stet, expectation.stet and bargain.stet say what a term, a forecast and a fair trade mean, apart from the code that works them out.
 
-- **Every penny is accounted for.** The venue, the company and outside fees add up to the takings, and so do a settlement's lines and its balance.
-- **Terms apply in order.** Each pays what the contract says, from what those above it left.
-- **No expense is recovered twice,** or for more than it cost. That rests on a deal having one recovery of each cost, which is checked whenever a deal is changed or loaded.
+- **Every penny is accounted for.** The venue, the company and outside fees add up to the takings. Each gets the sum of its own lines of the settlement, and the company gets the balance too.
+- **Terms apply in order.** Each pays what the contract says, from what those above it left. Adding a term leaves the others in their order.
+- **No expense is recovered twice,** or for more than it cost. That rests on the first of the checks below.
+- **Every recovery names one of the run's costs,** whatever is done to a plan. No deal recovers a cost that has just been added, and removing a cost removes its recoveries and no other term.
 - **The company's debt** is exactly what the others get beyond the takings. A recovery or a percentage never takes more than is in the pot.
 - **The venue gets at least its guarantee,** and crossing a step never leaves either side with less.
+- **A sellout** is every seat at every show's price, less the discounts, to the nearest penny, and working it out can't overflow. A smaller audience takes its proportion of that. Each side's costs are the sum of its own bills.
 - **Each turning point is exact.** Every audience from there up is enough, and one ticket fewer isn't. There's none only if a sellout falls short.
-- **A trade never lowers the venue's expected income.** If it raises the percentage, a hundredth less wouldn't do. A lower guarantee never gets a downward shift of the rates, and the fees, the recoveries and the order stay as they were.
+- **Expected income** is what the contract pays in each case of the forecast, averaged by the odds above, to the nearest penny. It lies between the least and the most that those cases pay.
+- **The chance of a debt** is the share of those odds in which the company owes money, and is 0% only if it owes in none. Audiences between two whole percentages aren't counted.
+- **A trade gives the guarantee that was asked for, and moves every rate by the same shift,** until it reaches 0% or 100%. The steps' thresholds, the fees, the recoveries and the order stay as they were. Rates rise only for a lower guarantee, and fall only for a higher one.
+- **A trade never lowers the venue's expected income,** and a hundredth of a percent less would, unless the rates may go no lower. That doesn't rule out a much smaller shift, in the odd order above.
+- **A trade is refused just when** the guarantee goes down and a share of 100% wouldn't make up for it.
+
+## What's checked as it runs
+
+These are checked whenever a plan is changed or loaded. A link that fails one isn't opened, and a saved plan that does is reported as unreadable.
+
+- A deal has at most one guarantee, one percentage, and one recovery of each cost.
+- Ids aren't repeated, steps rise, the forecast's cases are in order, discounts cover no more than all the tickets, and each figure is in its range.
+- On loading, that every recovery names a cost.
 
 ## What's only tested
 
-- The sums that feed those rules: a sellout's takings, each side's total costs, expected income and the chance of a debt. So is applying a trade's shift to each step.
-- That nothing overflows on the largest run that can be entered.
-- All of the page: the figures and lines that it draws, the notice of a debt, its fields, saving, undo and links. It has only been tried in Chromium.
+- The settlement as it's drawn: its rows' order, payees, amounts and running balance, that they add up payee by payee to the totals, and the amount in the notice of a debt. site/src/audit.tests reads those back on generated plans, on shuffled deals that have every kind of term, after random use, and after each edit in sessions of twenty.
+- That the other edits do what was asked, such as moving a term, and that the slider trades from the terms that it began with.
+- That settling and forecasting don't overflow on the largest run that can be entered.
+- The rest of the page: its charts, headlines and table, the profits in them, its fields, saving, undo and links. It has only been tried in Chromium.
 
 Printing was only looked at, and the box that shows a link when the browser won't copy it hasn't been tried.
 
