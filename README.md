@@ -44,7 +44,7 @@ These hold for every call that returns, and stop at the figures that are handed 
 - **Every penny is accounted for.** The venue, the company and outside fees add up to the takings. Each gets the sum of its own lines of the settlement, and the company gets the balance too.
 - **Terms apply in order.** Each pays what the contract says, from what those above it left. Adding a term leaves the others in their order.
 - **No expense is recovered twice,** or for more than it cost. That rests on the first of the checks below.
-- **Every recovery names one of the run's costs,** whatever is done to a plan. No deal recovers a cost that has just been added, and removing a cost removes its recoveries and no other term.
+- **Every recovery names one of the run's costs,** whatever the page does to a plan. No deal recovers a cost that has just been added, and removing a cost removes its recoveries and no other term.
 - **The company's debt** is exactly what the others get beyond the takings. A recovery or a percentage never takes more than is in the pot.
 - **The venue gets at least its guarantee,** and crossing a step never leaves either side with less.
 - **A sellout** is every seat at every show's price, less the discounts, to the nearest penny, and working it out can't overflow. A smaller audience takes its proportion of that. Each side's costs are the sum of its own bills.
