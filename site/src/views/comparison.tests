@@ -20,3 +20,11 @@ test "a break-even that's out of reach sorts after the others" {
   expect tab.texts(css(".comparison .figure"))[5..]
     == ["From 90%", "Out of reach", "Always", "−£7,000", "£6,500"]
 }
+
+test "a company that still owes at 19% full isn't told that it owes nothing from 19%" {
+  tab = open_deal([guarantee(1940)])
+  tab.type("Audience", "190")
+  expect tab.texts(css(".debt-notice strong")) == ["The company owes £40.00."]
+  expect tab.texts(css(".comparison .figure"))[0] == "From 20%"
+  expect tab.texts(css(".stub.debt strong")) == ["Below 20% full"]
+}
