@@ -33,7 +33,7 @@ The brief leaves these open, so check them against your contract.
 - A deal has at most one guarantee, one percentage, and one recovery of each cost.
 - A recovery has to name one of the run's costs, and goes when that cost is removed. A link that breaks this is refused. A plan that was saved or sent before this rule still opens, less any such recovery, which paid nothing.
 - Every audience has the same mix of prices and discounts. There's no VAT, unless you add it as a fee.
-- A side breaks even at the audience from which it covers its own costs all the way to a sellout. The debt's threshold is found in the same way, so an odd deal may also be clear at some smaller audiences. The count of tickets is exact, and the percentage is rounded.
+- A side breaks even at the audience from which it covers its own costs all the way to a sellout. The debt's threshold is found in the same way, so an odd deal may also be clear at some smaller audiences. The count of tickets is exact, and the percentage is rounded up, so that it's always enough.
 - Expected income is an average over each whole percentage of the house. The odds rise in a straight line from the worst case to the likeliest, and fall to the best. The chance of a debt uses the same cases, and is rounded up.
 - A trade moves every step by the same hundredths of a percent, between 0% and 100%, and rounds in the venue's favour. It's refused if 100% isn't enough. If a higher guarantee leaves the venue ahead even at 0%, the page says so.
 

@@ -35,6 +35,15 @@ pub fn percent_full(tickets: Int, capacity: Int) -> Int {
   }
 }
 
+// The least whole percentage of the house that has this many tickets, for a turning point. Rounded
+// to the nearest, it could name an audience that still falls short.
+pub fn percent_needed(tickets: Int, capacity: Int) -> Int {
+  require capacity > 0
+  claim (result - 1) * capacity < tickets * 100 <= result * capacity
+
+  (tickets * 100).ceil_div(capacity)
+}
+
 // Reads a number as it's typed, such as "£4,500.50" or "12.5%", in hundredths. A comma has to mark
 // thousands, so that "12,50" is refused and isn't taken for 1,250.
 pub fn read_hundredths(typed: Str) -> Int? {

@@ -4,6 +4,7 @@ expect about(1249.50) == "£1,250" and about(-7.49) == "−£7" and about(-0.20)
 expect percent(40) == "40%" and percent(4.80) == "4.8%" and percent(0.05) == "0.05%"
 expect ticket_count(1) == "1 ticket" and ticket_count(2880) == "2,880 tickets"
 expect [0, 1, 505, 999, 1000].map(tickets => percent_full(tickets, 1000)) == [0, 1, 51, 99, 100]
+expect [1, 190, 191, 999].map(tickets => percent_needed(tickets, 1000)) == [1, 19, 20, 100]
 
 expect read_hundredths(" £4,500.5 ") == 450_050 and read_hundredths("12.5 %") == 1250
 expect read_hundredths(".2") == 20 and read_hundredths("7.") == 700

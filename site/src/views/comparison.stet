@@ -2,7 +2,7 @@
 import fields
 import extra/data_table
 import ../desk
-import ../numbers { about, percent_full }
+import ../numbers { about, percent_needed }
 import ../rules/break_even { milestones }
 import ../rules/forecast { Forecast }
 import ../rules/money { Pounds }
@@ -84,7 +84,7 @@ view Audience(tickets: Int) {
     } else if tickets > desk.sellout.tickets {
       "Out of reach"
     } else {
-      "From {percent_full(tickets, desk.sellout.tickets)}%"
+      "From {percent_needed(tickets, desk.sellout.tickets)}%"
     }
   </span>
 }

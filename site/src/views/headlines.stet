@@ -1,6 +1,6 @@
 // Three ticket stubs, with the audiences at which the chosen deal turns.
 import ../desk
-import ../numbers { percent_full, pounds, ticket_count }
+import ../numbers { percent_needed, pounds, ticket_count }
 import ../rules/run { Side }
 import ../rules/settlement { outcome }
 
@@ -26,7 +26,7 @@ view BreakEven(side: Side, needed: Int?) {
         <p>"Even if nobody comes"</p>
       }
       some(tickets) => {
-        <strong>"At {percent_full(tickets, desk.sellout.tickets)}% full"</strong>
+        <strong>"At {percent_needed(tickets, desk.sellout.tickets)}% full"</strong>
         <p>
           "{ticket_count(tickets)}, or {tickets.ceil_div(desk.run.shows()).with_commas()} a show"
         </p>
@@ -51,7 +51,7 @@ view DebtRisk(clear_from: Int?) {
         <p>"Even if nobody comes"</p>
       }
       some(tickets) => {
-        <strong>"Below {percent_full(tickets, desk.sellout.tickets)}% full"</strong>
+        <strong>"Below {percent_needed(tickets, desk.sellout.tickets)}% full"</strong>
         <p>"Under {ticket_count(tickets)} · {@chance}% chance"</p>
       }
     }
