@@ -1,5 +1,7 @@
-import ./deal { max_terms }
-import ./fixtures { commission, guarantee, largest_run, numbered, percentage, small_run }
+import ./deal { Fee, max_terms }
+import ./fixtures {
+  commission, guarantee, largest_run, numbered, percentage, recovery, small_run, technician,
+}
 
 const narrow = Forecast { worst: 49, likeliest: 50, best: 52 }
 
@@ -23,6 +25,12 @@ test "the chance of a debt is only 0% when there's none" {
   expect narrow.chance_of_debt(numbered([guarantee(5000)]), small_run()) == 20
   wide = Forecast { worst: 0, likeliest: 50, best: 100 }
   expect wide.chance_of_debt(numbered([guarantee(1)]), small_run()) == 1
+}
+
+test "a debt that lies between two whole percentages isn't a chance of 0%" {
+  // The technician takes the first £70, which leaves the fee unpaid on 1 to 8 tickets of the 1,000.
+  terms = numbered([recovery(technician, cap: 70), :fee(Fee { name: "", charge: :per_ticket(2) })])
+  expect Forecast { worst: 0, likeliest: 0, best: 5 }.chance_of_debt(terms, small_run()) == 1
 }
 
 test "moving one case pushes the others along" {
