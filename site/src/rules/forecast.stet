@@ -1,4 +1,5 @@
 // How full the run is likely to be, and what each side can therefore expect.
+import ./contract { paid }
 import ./deal { Term }
 import ./expectation { debt_odds_below, expected_pence, odds_below, paid_at, weighted_pay_below }
 import ./money { Pounds }
@@ -68,9 +69,9 @@ pub fn Forecast.expected_income(self, terms: [Term], run: Run, side: Side) -> Po
   for fullness in @worst..=@best {
     invariant weighted == weighted_pay_below(self, fullness, terms, run.costs, house, side)
 
-    paid = outcome(terms, run.costs, sellout.sales_at(fullness)).paid_to(side)
-    prove paid.units == paid_at(terms, run.costs, house, side, fullness)
-    weighted += i128(paid.units) * @odds(fullness)
+    income = outcome(terms, run.costs, sellout.sales_at(fullness)).paid_to(side)
+    prove income.units == paid_at(terms, run.costs, house, side, fullness)
+    weighted += i128(income.units) * @odds(fullness)
   }
 
   total = @total_odds()
@@ -85,9 +86,9 @@ pub fn Forecast.chance_of_debt(self, terms: [Term], run: Run) -> Int {
   spec debt_odds = debt_odds_below(self, @best + 1, terms, run.costs, house)
   claim (result - 1) * all_odds < debt_odds * 100 <= result * all_odds
 
-  // The company is never told that it's safe when a case in the forecast leaves it owing.
-  claim (result == 0) == every fullness in @worst..=@best {
-    paid_at(terms, run.costs, house, :company, fullness) >= 0
+  // The company is never told that it's safe when an audience in the forecast leaves it owing.
+  claim (result == 0) == every tickets in house.tickets_at(@worst)..=house.tickets_at(@best) {
+    paid(terms, run.costs, house, :company, tickets) >= 0
   }
 
   claim 0 <= result <= 100
