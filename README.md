@@ -50,7 +50,7 @@ These hold for every call that returns, and stop at the figures that are handed 
 - **A sellout** is every seat at every show's price, less the discounts, to the nearest penny, and working it out can't overflow. A smaller audience takes its proportion of that. Each side's costs are the sum of its own bills.
 - **Each turning point is exact.** Every audience from there up is enough, and one ticket fewer isn't. There's none only if a sellout falls short.
 - **Expected income** is what the contract pays in each case of the forecast, averaged by the odds above, to the nearest penny. It lies between the least and the most that those cases pay.
-- **The chance of a debt** is the share of those odds in which the company owes money, and is 0% only if it owes in none. Audiences between two whole percentages aren't counted.
+- **The chance of a debt** is the share of those odds in which the company owes money, rounded up. It's 0% just when no audience from the worst case to the best leaves a debt. A debt that only lies between two whole percentages shows as 1%, whatever its odds.
 - **A trade gives the guarantee that was asked for, and moves every rate by the same shift,** until it reaches 0% or 100%. The steps' thresholds, the fees, the recoveries and the order stay as they were. Rates rise only for a lower guarantee, and fall only for a higher one.
 - **A trade never lowers the venue's expected income,** and a hundredth of a percent less would, unless the rates may go no lower. That doesn't rule out a much smaller shift, in the odd order above.
 - **A trade is refused just when** the guarantee goes down and a share of 100% wouldn't make up for it.

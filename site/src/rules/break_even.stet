@@ -11,7 +11,7 @@ pub data Milestones { out_of_debt: Int?, company_even: Int?, venue_even: Int? }
 
 pub fn milestones(terms: [Term], run: Run) -> Milestones {
   spec house = run.sellout()
-  claim is_turning_point(result.out_of_debt, terms, run.costs, house, :company, 0)
+  claim is_turning_point(result.out_of_debt, terms, run.costs, house, :company, 0, house.tickets)
   claim is_turning_point(
     result.company_even,
     terms,
@@ -19,18 +19,38 @@ pub fn milestones(terms: [Term], run: Run) -> Milestones {
     house,
     :company,
     run.costs_of(:company),
+    house.tickets,
   )
-  claim is_turning_point(result.venue_even, terms, run.costs, house, :venue, run.costs_of(:venue))
+  claim is_turning_point(
+    result.venue_even,
+    terms,
+    run.costs,
+    house,
+    :venue,
+    run.costs_of(:venue),
+    house.tickets,
+  )
 
   sellout = run.sellout()
+  all = sellout.tickets
   Milestones {
-    out_of_debt: audience_needed(terms, run.costs, sellout, :company, 0),
-    company_even: audience_needed(terms, run.costs, sellout, :company, run.costs_of(:company)),
-    venue_even: audience_needed(terms, run.costs, sellout, :venue, run.costs_of(:venue)),
+    out_of_debt: audience_needed(terms, run.costs, sellout, :company, 0, all),
+    company_even: audience_needed(terms, run.costs, sellout, :company, run.costs_of(:company), all),
+    venue_even: audience_needed(terms, run.costs, sellout, :venue, run.costs_of(:venue), all),
   }
 }
 
-// Every audience from `point` up is enough, and one ticket fewer isn't.
+// Whether any audience from `fewest` tickets to `most` leaves the company owing money.
+pub fn can_owe(terms: [Term], costs: [Cost], sellout: Sellout, fewest: Int, most: Int) -> Bool {
+  require 0 <= fewest <= most <= sellout.tickets
+  claim result
+    == any tickets in fewest..=most { paid(terms, costs, sellout, :company, tickets) < 0 }
+
+  clear_from = audience_needed(terms, costs, sellout, :company, 0, most) else return true
+  clear_from > fewest
+}
+
+// Every audience from `point` up to `top` is enough, and one ticket fewer isn't.
 spec fn is_turning_point(
   point: Int?,
   terms: [Term],
@@ -38,17 +58,20 @@ spec fn is_turning_point(
   sellout: Sellout,
   side: Side,
   target: Pounds,
+  top: Int,
 ) -> Bool {
-  needed = point else return paid(terms, costs, sellout, side, sellout.tickets) < target.units
-  0 <= needed <= sellout.tickets
+  require 0 <= top <= sellout.tickets
+
+  needed = point else return paid(terms, costs, sellout, side, top) < target.units
+  0 <= needed <= top
     and (needed == 0 or paid(terms, costs, sellout, side, needed - 1) < target.units)
-    and every n in needed..=sellout.tickets { paid(terms, costs, sellout, side, n) >= target.units }
+    and every n in needed..=top { paid(terms, costs, sellout, side, n) >= target.units }
 }
 
-// The smallest audience from which `side` is paid at least `target`, all the way to a sellout.
+// The smallest audience from which `side` is paid at least `target`, all the way up to `top`.
 //
-// Bisection won't do, since fees can cost more than a ticket brings in. So this works down from a
-// sellout, and clears a whole range of audiences at once if even its worst case is enough. That's
+// Bisection won't do, since fees can cost more than a ticket brings in. So this works down from
+// `top`, and clears a whole range of audiences at once if even its worst case is enough. That's
 // the takings of its smallest audience, less the fees of its largest.
 fn audience_needed(
   terms: [Term],
@@ -56,15 +79,15 @@ fn audience_needed(
   sellout: Sellout,
   side: Side,
   target: Pounds,
+  top: Int,
 ) -> Int? {
-  claim is_turning_point(result, terms, costs, sellout, side, target)
+  require 0 <= top <= sellout.tickets
+  claim is_turning_point(result, terms, costs, sellout, side, target, top)
 
-  var high = sellout.tickets, stride = 1
+  var high = top, stride = 1
   while high >= 0 {
-    invariant -1 <= high <= sellout.tickets and stride >= 1
-    invariant every n in high + 1..=sellout.tickets {
-      paid(terms, costs, sellout, side, n) >= target.units
-    }
+    invariant -1 <= high <= top and stride >= 1
+    invariant every n in high + 1..=top { paid(terms, costs, sellout, side, n) >= target.units }
 
     low = max(high - stride + 1, 0)
     (fewest, most) = (sellout.sales(low), sellout.sales(high))
@@ -87,7 +110,7 @@ fn audience_needed(
     } else if stride > 1 {
       stride /= 2
     } else {
-      return if high < sellout.tickets { high + 1 } else { none }
+      return if high < top { high + 1 } else { none }
     }
   }
 

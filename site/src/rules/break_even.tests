@@ -40,5 +40,5 @@ test "the search agrees with trying every audience" (
     needed = tickets
   }
 
-  expect audience_needed(terms, run.costs, run.sellout(), side, Pounds(target)) == needed
+  expect audience_needed(terms, run.costs, run.sellout(), side, Pounds(target), 60) == needed
 }

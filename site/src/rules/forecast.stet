@@ -1,4 +1,5 @@
 // How full the run is likely to be, and what each side can therefore expect.
+import ./break_even { can_owe }
 import ./contract { paid }
 import ./deal { Term }
 import ./expectation { debt_odds_below, expected_pence, odds_below, paid_at, weighted_pay_below }
@@ -84,7 +85,11 @@ pub fn Forecast.chance_of_debt(self, terms: [Term], run: Run) -> Int {
   spec house = run.sellout()
   spec all_odds = odds_below(self, @best + 1)
   spec debt_odds = debt_odds_below(self, @best + 1, terms, run.costs, house)
-  claim (result - 1) * all_odds < debt_odds * 100 <= result * all_odds
+  claim if debt_odds > 0 {
+    (result - 1) * all_odds < debt_odds * 100 <= result * all_odds
+  } else {
+    result <= 1
+  }
 
   // The company is never told that it's safe when an audience in the forecast leaves it owing.
   claim (result == 0) == every tickets in house.tickets_at(@worst)..=house.tickets_at(@best) {
@@ -101,5 +106,9 @@ pub fn Forecast.chance_of_debt(self, terms: [Term], run: Run) -> Int {
     if outcome(terms, run.costs, sellout.sales_at(fullness)).debt() > 0 { odds += @odds(fullness) }
   }
 
-  (odds * 100).ceil_div(@total_odds())
+  if odds > 0 { return (odds * 100).ceil_div(@total_odds()) }
+
+  // A debt may still come and go between two whole percentages.
+  (fewest, most) = (sellout.tickets_at(@worst), sellout.tickets_at(@best))
+  if can_owe(terms, run.costs, sellout, fewest, most) { 1 } else { 0 }
 }
