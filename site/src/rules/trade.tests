@@ -46,14 +46,14 @@ test "a trade is refused if all the takings wouldn't make up for it" {
   expect trade([guarantee(5000), percentage(40)], 0) == numbered([guarantee(0), percentage(100)])
 }
 
-test "it's refused then even if a smaller share would do, which takes an odd order of terms" {
+test "it isn't refused if a smaller share would do, though 100% falls short" {
   // Until the share passes the guarantee, all that it does is leave less for the venue to recover.
   (run, rent) = (small_run(), recovery(2))
   hopeful = Forecast { worst: 10, likeliest: 60, best: 100 }
   terms = numbered([percentage(10), rent, guarantee(4000)])
   by_hand = numbered([percentage(70), rent, guarantee(3950)])
-  expect traded(terms, 3950, run, hopeful) is none
   expect hopeful.expected_income(by_hand, run, :venue) > hopeful.expected_income(terms, run, :venue)
+  expect traded(terms, 3950, run, hopeful) is not none
 }
 
 test "in any order, the venue's expected income moves by pennies" (
