@@ -53,11 +53,16 @@ pub spec fn Offer.holds_at(self, shift: Int) -> Bool {
 }
 
 // The rates rise only for a lower guarantee, and fall only for a higher one. The venue's expected
-// income holds, and wouldn't at a hundredth of a percent less, if the rates may go that low.
+// income holds, and wouldn't at any lower rates.
 pub spec fn Offer.is_fair(self, shift: Int) -> Bool {
   least = if @is_higher() { -10_000 } else { 0 }
   most = if @is_lower() { 10_000 } else { 0 }
-  least <= shift <= most and @holds_at(shift) and (shift == least or not @holds_at(shift - 1))
+  least <= shift <= most and @holds_at(shift) and every less in least..shift { not @holds_at(less) }
+}
+
+// The guarantee goes down, and no rise in the rates would make up for that.
+pub spec fn Offer.is_hopeless(self) -> Bool {
+  @is_lower() and every shift in 0..=10_000 { not @holds_at(shift) }
 }
 
 // What either side would check before it signed, said without `moved`. The guarantee is the one

@@ -13,7 +13,7 @@ import ./scale { Scale, Step }
 fn shift_for(terms: Terms, guarantee: Amount, run: Run, forecast: Forecast) -> Int? {
   spec offer = Offer { terms, guarantee, costs: run.costs, house: run.sellout(), forecast }
   claim if result is some(shift) { offer.is_fair(shift) }
-  claim (result is none) == (offer.is_lower() and not offer.holds_at(10_000))
+  claim (result is none) == offer.is_hopeless()
 
   proof only_a_lower_guarantee_costs(offer)
   target = forecast.expected_income(terms, run, :venue)
@@ -68,8 +68,8 @@ pub fn traded(terms: Terms, guarantee: Amount, run: Run, forecast: Forecast) -> 
 
   spec offer = Offer { terms, guarantee, costs: run.costs, house: run.sellout(), forecast }
 
-  // It's refused just when the guarantee goes down, and a share of 100% wouldn't make up for that.
-  claim (result is none) == (offer.is_lower() and not offer.holds_at(10_000))
+  // The two sides are never told that there's no deal when there is one.
+  claim (result is none) == offer.is_hopeless()
 
   // Every rate moves by the same shift, which gives the venue no more than it needs.
   claim if result is some(new_terms) {
