@@ -7,10 +7,6 @@ A web page for an Edinburgh fringe venue and a visiting company who are bargaini
     stet prove
     stet release        # writes the site to site/dist
 
-## An open question
-
-Should a trade be refused whenever a share of 100% falls short? It is today, though in one odd order a smaller share can do better: the percentage, then a recovery of a venue's cost, then a guarantee that counts towards the percentage. There a larger share leaves less to recover. The refusal changes nothing, and the figures can still be typed under Terms. site/src/rules/trade.tests has an example.
-
 ## Using it
 
 It opens on a made-up sample. Change that, or choose **Start over**.
@@ -35,7 +31,7 @@ The brief leaves these open, so check them against your contract.
 - Every audience has the same mix of prices and discounts. There's no VAT, unless you add it as a fee.
 - A side breaks even at the audience from which it covers its own costs all the way to a sellout. The debt's threshold is found in the same way, so an odd deal may also be clear at some smaller audiences. The count of tickets is exact, and the percentage is rounded up, so that it's always enough.
 - Expected income is an average over each whole percentage of the house. The odds rise in a straight line from the worst case to the likeliest, and fall to the best. The chance of a debt uses the same cases, and is rounded up.
-- A trade moves every step by the same hundredths of a percent, between 0% and 100%, and rounds in the venue's favour. It's refused if 100% isn't enough. If a higher guarantee leaves the venue ahead even at 0%, the page says so.
+- A trade moves every step by the same hundredths of a percent, between 0% and 100%, and rounds in the venue's favour. It's refused if no share is enough. If a higher guarantee leaves the venue ahead even at 0%, the page says so.
 
 ## What's proved
 
@@ -52,8 +48,8 @@ These hold for every call that returns, and stop at the figures that are handed 
 - **Expected income** is what the contract pays in each case of the forecast, averaged by the odds above, to the nearest penny. It lies between the least and the most that those cases pay.
 - **The chance of a debt** is the share of those odds in which the company owes money, rounded up. It's 0% just when no audience from the worst case to the best leaves a debt. A debt that only lies between two whole percentages shows as 1%, whatever its odds.
 - **A trade gives the guarantee that was asked for, and moves every rate by the same shift,** until it reaches 0% or 100%. The steps' thresholds, the fees, the recoveries and the order stay as they were. Rates rise only for a lower guarantee, and fall only for a higher one.
-- **A trade never lowers the venue's expected income,** and a hundredth of a percent less would, unless the rates may go no lower. That doesn't rule out a much smaller shift, in the odd order above.
-- **A trade is refused just when** the guarantee goes down and a share of 100% wouldn't make up for it.
+- **A trade never lowers the venue's expected income,** and any lower rates would, as far down as they may go.
+- **A trade is refused just when** the guarantee goes down and no rise in the rates would make up for it.
 
 ## What's checked as it runs
 

@@ -25,10 +25,22 @@ pub spec fn expected_pence(
 ) -> Int {
   opaque
 
+  average_pence(
+    forecast,
+    weighted_pay_below(forecast, forecast.best + 1, terms, costs, house, side),
+  )
+}
+
+// `pay` is the sum of each case's pence times its odds.
+pub spec fn average_pence(forecast: Forecast, pay: Int) -> Int {
   odds = odds_below(forecast, forecast.best + 1)
-  pay = weighted_pay_below(forecast, forecast.best + 1, terms, costs, house, side)
   pence = (pay.abs() + odds / 2) / odds
   if pay < 0 { -pence } else { pence }
+}
+
+pub proof fn average_keeps_order(forecast: Forecast, less: Int, more: Int) {
+  require less <= more
+  claim average_pence(forecast, less) <= average_pence(forecast, more)
 }
 
 pub spec fn odds_below(forecast: Forecast, end: Int) -> Int {

@@ -2,7 +2,9 @@
 import ./break_even { can_owe }
 import ./contract { paid }
 import ./deal { Term }
-import ./expectation { debt_odds_below, expected_pence, odds_below, paid_at, weighted_pay_below }
+import ./expectation {
+  average_pence, debt_odds_below, expected_pence, odds_below, paid_at, weighted_pay_below,
+}
 import ./money { Pounds }
 import ./run { Fullness, Cost, Run, Sellout, Side }
 import ./settlement { outcome }
@@ -74,6 +76,13 @@ pub fn Forecast.expected_income(self, terms: [Term], run: Run, side: Side) -> Po
     prove income.units == paid_at(terms, run.costs, house, side, fullness)
     weighted += i128(income.units) * @odds(fullness)
   }
+
+  @average(weighted)
+}
+
+// `weighted` is the sum of each case's pence times its odds.
+pub fn Forecast.average(self, weighted: i128) -> Pounds {
+  claim result.units == average_pence(self, weighted)
 
   total = @total_odds()
   half = if weighted < 0 { -total / 2 } else { total / 2 }

@@ -62,3 +62,31 @@ proof fn bands_have_no_cliff(first_rate: Rate, steps: [Step], less: Int, more: I
   edge = top.above.units
   bands_have_no_cliff(first_rate, steps[..steps.size - 1], min(less, edge), min(more, edge))
 }
+
+// With the same thresholds, higher rates never give the venue less.
+pub proof fn Scale.takes_no_more_than(self, other: Scale, pence: Int) {
+  require @rate <= other.rate and are_no_higher(@steps, other.steps)
+  claim @exact_share(pence) <= other.exact_share(pence)
+
+  bands_take_no_more(@rate, @steps, other.rate, other.steps, max(pence, 0))
+}
+
+spec fn are_no_higher(low: [Step], high: [Step]) -> Bool {
+  low.size == high.size
+    and every i, step in low { step.above == high[i].above and step.rate <= high[i].rate }
+}
+
+proof fn bands_take_no_more(
+  low_rate: Rate,
+  low: [Step],
+  high_rate: Rate,
+  high: [Step],
+  pence: Int,
+) {
+  require low_rate <= high_rate and are_no_higher(low, high) and pence >= 0
+  claim exact_bands(low_rate, low, pence) <= exact_bands(high_rate, high, pence)
+
+  top = low.last() else return
+  last = low.size - 1
+  bands_take_no_more(low_rate, low[..last], high_rate, high[..last], min(pence, top.above.units))
+}

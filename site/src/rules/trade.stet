@@ -1,15 +1,21 @@
 // Trades the guarantee against the percentage, so that the venue's expected income holds.
 import ./bargain { Offer, moved }
+import ./ceiling { income_ceiling }
 import ./deal { Clause, Guarantee, Term, Terms, guarantee_in }
 import ./expectation { expected_pence }
 import ./forecast { Forecast }
 import ./higher_guarantee { only_a_lower_guarantee_costs }
+import ./higher_rates { ceiling_covers, ceiling_pence }
 import ./money { Amount, Percentage, Pounds, Rate, whole_rate }
 import ./run { Run }
 import ./scale { Scale, Step }
 
-// How far every rate has to move for a new guarantee, in hundredths of a percent. It's none if the
-// venue would expect less than it does now, even with a share of 100%.
+// The least that every rate can move for a new guarantee, in hundredths of a percent. It's none if
+// the venue would expect less than it does now at any rates.
+//
+// Bisection won't do, since a larger share can leave less for a later recovery, and so pay the
+// venue less. So this works up from the lowest shift, and rules out a whole range at once if even
+// its ceiling falls short.
 fn shift_for(terms: Terms, guarantee: Amount, run: Run, forecast: Forecast) -> Int? {
   spec offer = Offer { terms, guarantee, costs: run.costs, house: run.sellout(), forecast }
   claim if result is some(shift) { offer.is_fair(shift) }
@@ -17,26 +23,34 @@ fn shift_for(terms: Terms, guarantee: Amount, run: Run, forecast: Forecast) -> I
 
   proof only_a_lower_guarantee_costs(offer)
   target = forecast.expected_income(terms, run, :venue)
-  var (low, high) = shift_limits(terms, guarantee)
-  prove low == if offer.is_higher() { -10_000 } else { 0 }
-  prove high == if offer.is_lower() { 10_000 } else { 0 }
-  spec least = low
-  spec most = high
-  if income_with(terms, guarantee, high, run, forecast) < target { return none }
-  while low < high {
-    // `high` is always enough, and the shift just below `low` never is.
-    invariant least <= low <= high <= most and offer.holds_at(high)
-    invariant low == least or not offer.holds_at(low - 1)
+  (least, most) = shift_limits(terms, guarantee)
+  prove least == if offer.is_higher() { -10_000 } else { 0 }
+  prove most == if offer.is_lower() { 10_000 } else { 0 }
+  var low = least, stride = most - least + 1
+  while low <= most {
+    invariant least <= low <= most + 1 and stride >= 1
+    invariant every shift in least..low { not offer.holds_at(shift) }
 
-    middle = (low + high).floor_div(2)
-    if income_with(terms, guarantee, middle, run, forecast) >= target {
-      high = middle
+    high = min(low + stride - 1, most)
+    (lowest, highest) = (adjusted(terms, guarantee, low), adjusted(terms, guarantee, high))
+    ceiling = income_ceiling(lowest, highest, run, forecast)
+    prove ceiling.units == ceiling_pence(offer, low, high)
+    if ceiling < target {
+      prove every shift in low..=high { not offer.holds_at(shift) } by {
+        ceiling_covers(offer, low, shift, high)
+      }
+
+      low = high + 1
+      stride *= 2
+    } else if stride > 1 {
+      stride /= 2
     } else {
-      low = middle + 1
+      proof ceiling_covers(offer, low, low, high)
+      return low
     }
   }
 
-  high
+  none
 }
 
 fn shift_limits(terms: Terms, guarantee: Amount) -> (Int, Int) {
@@ -47,26 +61,15 @@ fn shift_limits(terms: Terms, guarantee: Amount) -> (Int, Int) {
   )
 }
 
-fn income_with(
-  terms: [Term],
-  guarantee: Amount,
-  shift: Int,
-  run: Run,
-  forecast: Forecast,
-) -> Pounds {
-  spec new_terms = moved(terms, guarantee, shift)
-  claim result.units == expected_pence(forecast, new_terms, run.costs, run.sellout(), :venue)
-
-  forecast.expected_income(adjusted(terms, guarantee, shift), run, :venue)
-}
-
 // The same terms with a new guarantee, and the percentage that makes up for it.
 pub fn traded(terms: Terms, guarantee: Amount, run: Run, forecast: Forecast) -> List<Term>? {
-  claim if result is some(new_terms) {
-    forecast.expected_income(new_terms, run, :venue) >= forecast.expected_income(terms, run, :venue)
-  }
-
   spec offer = Offer { terms, guarantee, costs: run.costs, house: run.sellout(), forecast }
+
+  // The venue's expected income holds.
+  claim if result is some(new_terms) {
+    expected_pence(forecast, new_terms, run.costs, offer.house, :venue)
+      >= expected_pence(forecast, terms, run.costs, offer.house, :venue)
+  }
 
   // The two sides are never told that there's no deal when there is one.
   claim (result is none) == offer.is_hopeless()
@@ -86,12 +89,7 @@ pub fn traded(terms: Terms, guarantee: Amount, run: Run, forecast: Forecast) -> 
   }
 
   shift = try shift_for(terms, guarantee, run, forecast)
-  new_terms = adjusted(terms, guarantee, shift)
-
-  // Saying this first saves the prover a long search.
-  prove expected_pence(forecast, new_terms, run.costs, offer.house, :venue)
-    >= expected_pence(forecast, terms, run.costs, offer.house, :venue)
-  new_terms
+  adjusted(terms, guarantee, shift)
 }
 
 fn adjusted(terms: [Term], guarantee: Amount, shift: Int) -> List<Term> {

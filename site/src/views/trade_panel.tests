@@ -1,6 +1,8 @@
 import test_tabs { BrowserTab, css, open_tab, role }
-import ../page_helpers { deal_names, enter, open_deal, shares }
-import ../rules/fixtures { guarantee, percentage }
+import ../page_helpers { deal_names, enter, open_deal, open_plan, plan_for, shares }
+import ../rules/fixtures { guarantee, percentage, recovery, small_run }
+import ../rules/forecast { Forecast }
+import ../rules/run { Cost, Run }
 
 with test_tabs
 
@@ -66,6 +68,19 @@ test "a trade that can't hold is refused, and changes nothing" {
   tab.type(slider, "5500")
   expect tab.has_text(css(".verdict"), "The guarantee can’t go down to £5,500.")
   expect figures(tab) == "6,000 and 40" and tab.value(slider) == "6000"
+}
+
+// If the search tried the shifts one by one here, each move would take seconds.
+test "the slider keeps up when a recovery takes the whole pot, so that no share makes a difference" {
+  room = Cost { id: 0, name: "Room", side: :venue, amount: 20_000 }
+  var plan =
+    plan_for(Run { ..small_run(), costs: [room] }, [guarantee(200), percentage(1), recovery(0)])
+  plan.forecast = Forecast { worst: 0, likeliest: 60, best: 100 }
+  tab = open_plan(plan)
+  for amount in 150..160 {
+    enter(tab, "Guarantee to trade", "{amount}")
+    expect tab.has_text(css(".verdict"), "can’t go down to £{amount}. Whatever its share")
+  }
 }
 
 test "the page says why a share hasn't moved, or can't move further" {
