@@ -58,3 +58,9 @@ test "what the company recovers is set against its shortfall" {
   expect tab.texts(css(".statement .amount"))[1..] == ["£400.00", "£2,000.00", "−£1,400.00"]
   expect tab.texts(css(".debt-notice strong")) == ["The company owes £1,000.00."]
 }
+
+test "an audience that's typed as 60% isn't settled as 60 tickets" {
+  tab = open_deal(offer())
+  enter(tab, "Tickets sold", "60%")
+  expect tab.value("Audience") == "500"
+}
