@@ -44,11 +44,19 @@ pub fn percent_needed(tickets: Int, capacity: Int) -> Int {
   (tickets * 100).ceil_div(capacity)
 }
 
+// The signs that a field shows round its number, which may be typed too.
+pub table Measure | prefix: Str | suffix: Str {
+  money           | "£"         | ""
+  rate            | ""          | "%"
+  count           | ""          | ""
+}
+
 // Reads a number as it's typed, such as "£4,500.50" or "12.5%", in hundredths. A comma has to mark
 // thousands, so that "12,50" is refused and isn't taken for 1,250.
-pub fn read_hundredths(typed: Str) -> Int? {
+pub fn read_hundredths(typed: Str, measure: Measure) -> Int? {
   text = typed.trim()
-  number = (text.strip_prefix("£") else text.strip_suffix("%") else text).trim()
+  rest = text.strip_prefix(measure.prefix) else text
+  number = (rest.strip_suffix(measure.suffix) else rest).trim()
   (whole, fraction) = number.cut('.')
   groups = whole.split(',').list()
   if not number.bytes.any(byte => byte.is_digit()) or groups[1..].any(group => group.size != 3) {

@@ -6,15 +6,17 @@ expect ticket_count(1) == "1 ticket" and ticket_count(2880) == "2,880 tickets"
 expect [0, 1, 505, 999, 1000].map(tickets => percent_full(tickets, 1000)) == [0, 1, 51, 99, 100]
 expect [1, 190, 191, 999].map(tickets => percent_needed(tickets, 1000)) == [1, 19, 20, 100]
 
-expect read_hundredths(" £4,500.5 ") == 450_050 and read_hundredths("12.5 %") == 1250
-expect read_hundredths(".2") == 20 and read_hundredths("7.") == 700
+expect read_hundredths(" £4,500.5 ", :money) == 450_050 and read_hundredths("12.5 %", :rate) == 1250
+expect read_hundredths(".2", :rate) == 20 and read_hundredths("7.", :count) == 700
 
 test "what isn't plainly a number is refused" {
-  expect read_hundredths(each("", "£", ".", "12,50", "-5", "1.005", "1e3", "1.2.3", "9".repeat(30)))
-    is none
+  expect read_hundredths(
+    each("", "£", ".", "12,50", "-5", "1.005", "1e3", "1.2.3", "9".repeat(30)),
+    each(Measure.all),
+  ) is none
 }
 
 test "what the page writes reads back" (pence: u32) {
-  expect read_hundredths(pounds(Pounds.units(pence))) == Int(pence)
-  expect read_hundredths(percent(Percentage.units(pence))) == Int(pence)
+  expect read_hundredths(pounds(Pounds.units(pence)), :money) == Int(pence)
+  expect read_hundredths(percent(Percentage.units(pence)), :rate) == Int(pence)
 }

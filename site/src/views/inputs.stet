@@ -2,7 +2,7 @@
 // something it can't take says why, and goes back to what it held.
 import icons { Icon }
 import widgets/toasts
-import ../numbers { percent, pounds, read_hundredths }
+import ../numbers { Measure, percent, pounds, read_hundredths }
 import ../rules/money { Percentage, Pounds, Rate, max_amount, whole_rate }
 import ../rules/run { Name }
 
@@ -10,7 +10,7 @@ pub fn refuse(reason: Str) { toasts.show(reason, kind: :error) }
 
 pub view MoneyField(label: Str, amount: Pounds, most: Pounds = max_amount, on.set: Pounds) {
   fn enter(typed: Str) {
-    if read_hundredths(typed) is some(pence) and pence <= most.units {
+    if read_hundredths(typed, :money) is some(pence) and pence <= most.units {
       return on.set(Pounds.units(pence))
     }
 
@@ -20,14 +20,14 @@ pub view MoneyField(label: Str, amount: Pounds, most: Pounds = max_amount, on.se
   <NumberField
     label={label}
     text={pounds(amount).replace("£", "")}
-    prefix="£"
+    measure={:money}
     on.enter={enter(value)}
   />
 }
 
 pub view RateField(label: Str, rate: Rate, on.set: Rate) {
   fn enter(typed: Str) {
-    if read_hundredths(typed) is some(units) and units <= whole_rate {
+    if read_hundredths(typed, :rate) is some(units) and units <= whole_rate {
       return on.set(Percentage.units(units))
     }
 
@@ -37,26 +37,28 @@ pub view RateField(label: Str, rate: Rate, on.set: Rate) {
   <NumberField
     label={label}
     text={percent(rate).replace("%", "")}
-    suffix="%"
+    measure={:rate}
     on.enter={enter(value)}
   />
 }
 
 pub view CountField(label: Str, count: Int, least: Int = 1, most: Int, on.set: Int) {
   fn enter(typed: Str) {
-    if read_hundredths(typed) is some(units) and units % 100 == 0 and least <= units / 100 <= most {
+    if read_hundredths(typed, :count) is some(units)
+        and units % 100 == 0
+        and least <= units / 100 <= most {
       return on.set(units / 100)
     }
 
     refuse("{label} has to be a whole number from {least} to {most.with_commas()}.")
   }
 
-  <NumberField label={label} text={count.with_commas()} on.enter={enter(value)}/>
+  <NumberField label={label} text={count.with_commas()} measure={:count} on.enter={enter(value)}/>
 }
 
-view NumberField(label: Str, text: Text, prefix: Str = "", suffix: Str = "", on.enter: Text) {
-  <span class="input number-field" class.money={prefix != ""}>
-    {prefix}
+view NumberField(label: Str, text: Text, measure: Measure, on.enter: Text) {
+  <span class="input number-field" class.money={measure == :money}>
+    {measure.prefix}
     <input
       inputmode="decimal"
       autocomplete="off"
@@ -64,7 +66,7 @@ view NumberField(label: Str, text: Text, prefix: Str = "", suffix: Str = "", on.
       value={text}
       on.change={on.enter(value)}
     />
-    {suffix}
+    {measure.suffix}
   </span>
 }
 
