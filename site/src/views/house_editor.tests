@@ -1,4 +1,4 @@
-import test_tabs { BrowserTab, css }
+import test_tabs { BrowserTab, css, open_tab }
 import ../page_helpers { enter, offer, open_deal }
 
 with test_tabs
@@ -54,4 +54,11 @@ test "the audience stays as full when the house shrinks" {
   expect tab.is_visible("Offer · 160 tickets · 80% full")
   enter(tab, "Seats", "500")
   expect tab.value("Audience") == "8000"
+}
+
+test "a double click on Remove leaves the next price alone" {
+  tab = open_tab("/")
+  tab.click("House")
+  tab.double_click("Remove Previews")
+  expect tab.is_visible("The Last Tram to Leith (a sample) · 120 seats · 21 shows")
 }
