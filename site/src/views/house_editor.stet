@@ -53,7 +53,10 @@ pub view HouseEditor() {
   </div>
   <div class="entries">
     <div class="entry headings"><h3>"Prices"</h3><span>"Shows"</span><span>"Full price"</span></div>
-    for at, price in desk.run.prices key at { <PriceRow at={at} price={price}/> }
+    // With the size in its key, a row never takes over a removed row's button or half-typed field.
+    for at, price in desk.run.prices key (at, desk.run.prices.size) {
+      <PriceRow at={at} price={price}/>
+    }
     <AddButton
       label="Add a price"
       disabled={desk.run.prices.size == max_prices}
@@ -64,7 +67,9 @@ pub view HouseEditor() {
     <div class="entry headings">
       <h3>"Discounts"</h3><span>"Off"</span><span>"Of tickets"</span>
     </div>
-    for at, discount in desk.run.discounts key at { <DiscountRow at={at} discount={discount}/> }
+    for at, discount in desk.run.discounts key (at, desk.run.discounts.size) {
+      <DiscountRow at={at} discount={discount}/>
+    }
     if desk.run.discounts.is_empty() { <p class="hint">"Everyone pays full price."</p> }
     <AddButton
       label="Add a discount"
