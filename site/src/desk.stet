@@ -1,6 +1,7 @@
 // The page's state: the saved plan, and which part of it is being looked at.
 import storage
 import extra/undo { History }
+import widgets/toasts
 import ./rules/break_even { milestones }
 import ./rules/deal { Terms }
 import ./rules/money { rounded }
@@ -45,20 +46,35 @@ pub live can_redo = @history.can_redo()
 pub live is_unreadable = @saved.is_unreadable
 pub live has_own_work = @current != sample_plan
 
-// Every change to the plan goes through here, to be saved and to become a step that can be undone.
-// Changes that come from one slider, one after another, are a single step.
-pub fn change(make_change: fn(edit Plan), slider: Text? = none) {
+// A tab that was frozen can miss another's save. Each change is worked out from what's on the
+// screen, so one that's made then would erase the other tab's work.
+fn missed_a_save() -> Bool {
+  shown = copy @current
   @saved.read_again()
+  if @current == shown { return false }
+  toasts.show(
+    "These deals were changed in another tab. Check them, and try that again.",
+    kind: :error,
+  )
+  true
+}
+
+// Every change to the plan goes through here, to be saved and to become a step that can be undone.
+// Changes that come from one slider, one after another, are a single step. Returns false if the
+// change was refused, and the person has been told why.
+pub fn change(make_change: fn(edit Plan), slider: Text? = none) -> ignorable Bool {
+  if missed_a_save() { return false }
   var next = copy @current
   make_change(edit next)
-  if next == @current { return }
+  if next == @current { return true }
   is_same_step = slider is not none and slider == @last_slider and @can_undo and not @can_redo
   if not is_same_step { @history.record(@current) }
   @last_slider = slider
   @saved.set(next)
+  true
 }
 
-pub fn change_deal(make_change: fn(edit Deal), slider: Text? = none) {
+pub fn change_deal(make_change: fn(edit Deal), slider: Text? = none) -> ignorable Bool {
   var next = copy @deal
   make_change(edit next)
   change(plan => plan.replace_deal(next), slider: slider)
@@ -67,18 +83,19 @@ pub fn change_deal(make_change: fn(edit Deal), slider: Text? = none) {
 pub live has_room = @current.deals.size < max_deals
 
 pub fn add_deal(name: Name, terms: Terms) {
-  change(plan => plan.add_deal(name, terms))
-  choose_newest()
+  if change(plan => plan.add_deal(name, terms)) { choose_newest() }
 }
 
 pub fn choose_newest() { choose(@current.deals[@current.deals.size - 1].id) }
 
 pub fn step_back() {
+  if missed_a_save() { return }
   var shown = copy @current
   if @history.undo(edit shown) { @saved.set(shown) }
 }
 
 pub fn step_forward() {
+  if missed_a_save() { return }
   var shown = copy @current
   if @history.redo(edit shown) { @saved.set(shown) }
 }

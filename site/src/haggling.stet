@@ -27,7 +27,8 @@ pub fn offer(guarantee: Amount) {
   first_terms = copy @start
   new_terms = traded(first_terms, guarantee, desk.run, desk.current.forecast)
   if new_terms is some(terms) {
-    desk.change_deal(deal => deal.terms = terms, slider: "trade {desk.deal.id}")
+    is_made = desk.change_deal(deal => deal.terms = terms, slider: "trade {desk.deal.id}")
+    if not is_made { return }
   }
 
   @latest = Haggle {
@@ -47,10 +48,10 @@ pub fn save_as_new() {
   original = Deal { ..desk.deal, terms: @start }
   terms = copy desk.deal.terms
   guarantee = guarantee_in(terms) else panic("only a deal with a guarantee is traded")
-  desk.change(plan => {
+  is_made = desk.change(plan => {
     plan.replace_deal(original)
     plan.add_deal("{pounds(guarantee.amount)} guarantee", terms)
   })
 
-  desk.choose_newest()
+  if is_made { desk.choose_newest() }
 }

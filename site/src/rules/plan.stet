@@ -116,7 +116,7 @@ pub fn Plan.remove_cost(edit self, id: Id) {
   @run.costs = costs
 }
 
-// Here and in `add_deal`, another tab may have removed a cost since the terms were read.
+// Here and in `add_deal`, stray recoveries are left out.
 pub fn Plan.replace_deal(edit self, edited: Deal) {
   new_deal = edited.recovering_only(@run.costs)
   @deals = @deals.map(deal => if deal.id == new_deal.id { new_deal } else { deal })

@@ -62,6 +62,6 @@ pub view DealHeading() {
 
 fn delete_deal() {
   (id, name) = (desk.deal.id, desk.deal.name)
-  desk.change(plan => plan.remove_deal(id))
+  if not desk.change(plan => plan.remove_deal(id)) { return }
   toasts.show("Deleted “{name}”. Undo brings it back.")
 }

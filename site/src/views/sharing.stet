@@ -40,8 +40,8 @@ pub view LinkOpener() {
   var waiting: Plan? = none
 
   fn accept(sent: Plan) {
-    desk.change(plan => plan = sent)
-    @waiting = none
+    is_opened = desk.change(plan => plan = sent)
+    @waiting = if is_opened { none } else { sent }
   }
 
   task read_link {
