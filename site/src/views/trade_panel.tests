@@ -92,3 +92,13 @@ test "the page says why a share hasn't moved, or can't move further" {
   tab.click(role(:tab, "Halves"))
   expect tab.has_text(css(".verdict"), "A trade needs both")
 }
+
+test "a trade can still be put back after another deal has been traded" {
+  tab = open_tab("/")
+  tab.type(slider, "3000")
+  tab.click(role(:tab, "Company’s counter"))
+  tab.type(slider, "1000")
+  tab.click(role(:tab, "Venue’s offer"))
+  tab.click("Put it back")
+  expect figures(tab) == "7,000 and 40"
+}
