@@ -1,3 +1,4 @@
+import random
 import test_tabs { BrowserTab, css, open_tab, role }
 import ../page_helpers { deal_names, enter, open_deal, open_plan, plan_for, shares }
 import ../rules/fixtures { guarantee, percentage, recovery, small_run }
@@ -101,4 +102,26 @@ test "a trade can still be put back after another deal has been traded" {
   tab.click(role(:tab, "Venue’s offer"))
   tab.click("Put it back")
   expect figures(tab) == "7,000 and 40"
+}
+
+test "however two deals' trades are interleaved, made or refused, each goes back to its own terms" {
+  set_time_limit(2m)
+  originals = [("Venue’s offer", "7,000 and 40"), ("Company’s counter", "3,000 and 45")]
+  var dice = random.new(each(0..3))
+  tab = open_tab("/")
+
+  // On this forecast, a low guarantee is refused.
+  tab.click("Forecast")
+  tab.type("Best case", "20")
+  tab.click("Terms")
+  for _ in 0..8 {
+    tab.click(role(:tab, originals[dice.below(2)].0))
+    enter(tab, "Guarantee to trade", "{dice.below(12_000)}")
+  }
+
+  for (name, original) in originals {
+    tab.click(role(:tab, name))
+    if tab.is_visible("Put it back") { tab.click("Put it back") }
+    expect figures(tab) == original
+  }
 }
