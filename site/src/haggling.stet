@@ -1,19 +1,20 @@
-// A trade that's under way. Each move is worked out from the terms that the trade began with, so
-// rounding can't build up, and going back to the first guarantee restores those terms exactly.
+// The trades that are under way. Each move is worked out from the terms that its trade began with,
+// so rounding can't build up, and going back to the first guarantee restores those terms exactly.
 import ./desk
 import ./numbers { pounds }
 import ./rules/deal { Terms, guarantee_in }
 import ./rules/forecast { Forecast }
 import ./rules/money { Amount }
-import ./rules/plan { Deal }
+import ./rules/plan { Deal, DealId }
 import ./rules/run { Run }
 import ./rules/trade { traded }
 
 // `refused` is the latest guarantee, if no percentage could make up for it.
 data Haggle { start: Terms, refused: Amount?, left_at: (Deal, Run, Forecast) }
 
-var latest: Haggle? = none
+var haggles = Map<DealId, Haggle>()
 
+live latest: Haggle? = @haggles.get(desk.deal.id)
 live situation = (desk.deal, desk.run, desk.current.forecast)
 
 // Any other change to the deal, the run or the forecast ends the trade.
@@ -31,7 +32,7 @@ pub fn offer(guarantee: Amount) {
     if not is_made { return }
   }
 
-  @latest = Haggle {
+  @haggles[desk.deal.id] = Haggle {
     start: first_terms,
     refused: if new_terms is none { guarantee } else { none },
     left_at: @situation,
