@@ -1,6 +1,6 @@
 import codec
 import json
-import test_tabs { open_tab }
+import test_tabs { css, open_tab }
 import ../page_helpers { deal_names, enter, offer, open_deal, shares, small_plan }
 
 with test_tabs
@@ -42,4 +42,20 @@ test "so is one whose deal recovers a cost that its run doesn't have" {
   tab = open_tab("/#{marker}{codec.base64_url(text)}")
   expect tab.is_visible("That link is cut short or damaged, so it wasn’t opened.")
   expect deal_names(tab).size == 3
+}
+
+test "each warning that relies on Undo says that another tab can take it away" {
+  (tab, other) = (open_deal(offer()), open_tab("/"))
+  is_link = each(true, false)
+  if is_link {
+    tab.visit(link_to(small_plan([]), "/"))
+  } else {
+    for step in ["Start over", "With a blank run"] { tab.click(step) }
+  }
+
+  warning = tab.texts(css("dialog")).join("")
+  tab.click(if is_link { "Open them" } else { "Replace them" })
+  other.click("New deal")
+  expect tab.is_disabled("Undo")
+  expect warning.contains("another tab")
 }
