@@ -41,6 +41,9 @@ pub live sales = @sellout.sales(@audience)
 
 pub fn pick_audience(tickets: Int) { @picked = (tickets, @sellout.tickets) }
 
+// For a dialog that offers Undo as the way back.
+pub const undo_limit = "until you reload or close this tab, or make a change in another tab"
+
 pub live can_undo = @history.can_undo()
 pub live can_redo = @history.can_redo()
 pub live is_unreadable = @saved.is_unreadable

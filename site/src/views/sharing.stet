@@ -62,7 +62,7 @@ pub view LinkOpener() {
     <dialog.AlertDialog aria-label="Open the deals in this link?" on.close={@waiting = none}>
       <h2>"Open the deals in this link?"</h2>
       <p>
-        "They replace the run and the deals that are saved in this browser. Undo brings yours back until you reload or close the page."
+        "They replace the run and the deals that are saved in this browser. Undo brings yours back {desk.undo_limit}."
       </p>
       <footer>
         <button on.click={@waiting = none}>"Keep mine"</button>
