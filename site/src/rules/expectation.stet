@@ -38,11 +38,6 @@ pub spec fn average_pence(forecast: Forecast, pay: Int) -> Int {
   if pay < 0 { -pence } else { pence }
 }
 
-pub proof fn average_keeps_order(forecast: Forecast, less: Int, more: Int) {
-  require less <= more
-  claim average_pence(forecast, less) <= average_pence(forecast, more)
-}
-
 pub spec fn odds_below(forecast: Forecast, end: Int) -> Int {
   require end <= forecast.best + 1
   claim result >= 0 and (result > 0) == (end > forecast.worst)

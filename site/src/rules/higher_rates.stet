@@ -3,7 +3,7 @@
 import ./bargain { Offer, moved, moved_clause }
 import ./contract { Books, after_term, in_order }
 import ./deal { Clause, Term }
-import ./expectation { average_keeps_order, average_pence, expected_pence, weighted_pay_below }
+import ./expectation { average_pence, expected_pence, weighted_pay_below }
 import ./forecast { Forecast }
 import ./run { Cost, Sales, Sellout }
 
@@ -67,10 +67,7 @@ pub proof fn ceiling_covers(offer: Offer, low: Int, shift: Int, high: Int) {
   claim income <= ceiling_pence(offer, low, high)
   claim if low == high { income == ceiling_pence(offer, low, high) }
 
-  end = offer.forecast.best + 1
-  ceiling_covers_cases(offer, low, shift, high, end)
-  pay = weighted_pay_below(offer.forecast, end, terms, offer.costs, offer.house, :venue)
-  average_keeps_order(offer.forecast, pay, ceiling_below(offer, low, high, end))
+  ceiling_covers_cases(offer, low, shift, high, offer.forecast.best + 1)
 }
 
 proof fn ceiling_covers_cases(offer: Offer, low: Int, shift: Int, high: Int, end: Int) {

@@ -29,12 +29,13 @@ fn shift_for(terms: Terms, guarantee: Amount, run: Run, forecast: Forecast) -> I
   var low = least, stride = most - least + 1
   while low <= most {
     invariant least <= low <= most + 1 and stride >= 1
+
+    // No shift that has been skipped would do, so the first one that does is the least.
     invariant every shift in least..low { not offer.holds_at(shift) }
 
     high = min(low + stride - 1, most)
     (lowest, highest) = (adjusted(terms, guarantee, low), adjusted(terms, guarantee, high))
     ceiling = income_ceiling(lowest, highest, run, forecast)
-    prove ceiling.units == ceiling_pence(offer, low, high)
     if ceiling < target {
       prove every shift in low..=high { not offer.holds_at(shift) } by {
         ceiling_covers(offer, low, shift, high)

@@ -29,6 +29,7 @@ pub view ScaleFields(scale: Scale, on.set: Scale) {
     />
     "of what there is to share"
   </div>
+
   // With the size in its key, a row never takes over a removed row's button or half-typed field.
   for at, step in scale.steps key (at, scale.steps.size) {
     <div class="sentence">
