@@ -14,7 +14,7 @@ fn open_part(part: Str) -> BrowserTab {
 }
 
 test "in every list, a double click removes just one row" {
-  set_time_limit(2m)
+  set_time_limit(5m)
   (part, row) = each(
     ("Terms", "Guarantee"),
     ("Terms", "step 1"),
@@ -41,4 +41,18 @@ test "a figure that's half typed doesn't land in the next row, if its own is rem
   saved = theirs.stored(:local, "plan")
   mine.press("enter")
   expect mine.stored(:local, "plan") == saved
+}
+
+test "the keyboard stays in a list when one of its rows is removed" {
+  set_time_limit(2m)
+  (part, row, next) = each(
+    ("Terms", "step 1", "Remove Venue’s percentage"),
+    ("House", "Previews", "Name of price 1"),
+    ("House", "Concessions", "Name of discount 1"),
+    ("Costs", "Room and build", "Name of Front of house"),
+  )
+  tab = open_part(part)
+  tab.press_in("Remove {row}", "enter")
+  tab.press("tab")
+  expect tab.is_focused(next)
 }

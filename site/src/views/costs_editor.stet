@@ -13,7 +13,7 @@ pub view CostsEditor() {
 }
 
 view CostsOf(side: Side) {
-  <div class="entries costs">
+  <div class="entries costs" tabindex="-1">
     <div class="entry headings">
       <h3>"{side.label}’s costs"</h3>
       <span class="total">{pounds(desk.run.costs_of(side))}</span>

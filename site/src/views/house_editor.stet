@@ -51,7 +51,7 @@ pub view HouseEditor() {
       />
     </label>
   </div>
-  <div class="entries">
+  <div class="entries" tabindex="-1">
     <div class="entry headings"><h3>"Prices"</h3><span>"Shows"</span><span>"Full price"</span></div>
     // With the size in its key, a row never takes over a removed row's button or half-typed field.
     for at, price in desk.run.prices key (at, desk.run.prices.size) {
@@ -63,7 +63,7 @@ pub view HouseEditor() {
       on.click={add_price()}
     />
   </div>
-  <div class="entries">
+  <div class="entries" tabindex="-1">
     <div class="entry headings">
       <h3>"Discounts"</h3><span>"Off"</span><span>"Of tickets"</span>
     </div>

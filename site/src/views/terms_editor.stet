@@ -45,7 +45,7 @@ view TermCard(term: Term) {
 
   place = desk.deal.terms.find_where(other => other.id == term.id) else return
 
-  <div class="term {payee_class(term.clause)}">
+  <div class="term {payee_class(term.clause)}" tabindex="-1">
     <header>
       <h3>"{place + 1}. {@title}"</h3>
       <RemoveButton what={@title} on.click={desk.change_deal(deal => deal.remove_term(term.id))}/>
