@@ -1,5 +1,6 @@
 import ./fixtures {
-  commission, guarantee, numbered, percentage, posters, recovery, small_run, technician,
+  commission, guarantee, largest_run, numbered, percentage, posters, recovery, small_run,
+  technician,
 }
 
 const half_full = Forecast { worst: 50, likeliest: 50, best: 50 }
@@ -77,4 +78,12 @@ test "in any order, the venue's expected income moves by pennies" (
 
   // A hundredth of a percent of the expected takings is 47p. Rates can't fall below 0%, though.
   expect gain <= 0.47 or new_terms.any(term => term.clause == stepped(0, 4000, 0))
+}
+
+test "a trade on the largest run doesn't overflow" {
+  terms = numbered([guarantee(10_000_000, is_on_top: true), percentage(50)])
+
+  // Half the guarantee is 0.042% of the £12,000,000,000 that half a house takes.
+  expect traded(terms, 0, largest_run(), Forecast { worst: 1, likeliest: 50, best: 99 })
+    == numbered([guarantee(0, is_on_top: true), percentage(50.05)])
 }

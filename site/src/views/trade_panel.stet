@@ -82,7 +82,7 @@ view Seesaw(guarantee: Amount, scale: Scale) {
 fn verdict(guarantee: Amount, scale: Scale) -> Text {
   (before, now) = (pounds(@expected_before), pounds(@expected_now))
   if haggling.refused is some(amount) {
-    "The guarantee can’t go down to {pounds(amount)}. Whatever its share, the venue would expect less than {before}."
+    "The guarantee can’t go down to {pounds(amount)}. However far its share rose, the venue would expect less than {before}."
   } else if not haggling.has_moved {
     "On the forecast, the venue expects {about(@expected_now)}. Slide the guarantee, and its share moves to hold that."
   } else if guarantee > @first_guarantee and scale.is_nothing() and now != before {

@@ -80,7 +80,7 @@ test "the slider keeps up when a recovery takes the whole pot, so that no share 
   tab = open_plan(plan)
   for amount in 150..160 {
     enter(tab, "Guarantee to trade", "{amount}")
-    expect tab.has_text(css(".verdict"), "can’t go down to £{amount}. Whatever its share")
+    expect tab.has_text(css(".verdict"), "can’t go down to £{amount}. However far")
   }
 }
 
