@@ -7,6 +7,13 @@ A web page for an Edinburgh fringe venue and a visiting company who are bargaini
     stet prove
     stet release        # writes the site to site/dist
 
+## Open questions
+
+1. **Should the largest run be much smaller?** If a deal leaves a side exactly on its turning point at every audience, as a 100% fee does, the page tries each ticket. With one term that takes under a second for 200,000 tickets. At the 24 million that can be entered, or sent in a link, it froze the page for over 100 seconds, and a saved plan does so on every visit. A lower limit would refuse plans that open today, and a search that gives up would no longer be exact.
+2. **Should opening a link keep the plan that it replaces?** Today it asks first, and Undo is the only way back. Keeping both would need a list of plans.
+3. **Should the slider work on a draft?** Today it changes the saved deal. A reload forgets the terms that the trade began with. After another edit to that deal, the run or the forecast, only Undo brings them back.
+4. **Should the page show each stretch of debt?** It shows one threshold, and hatches all that's below it. So an odd deal, such as a fee below a recovery, can be marked "In debt" at small audiences where it owes nothing. That never hides a debt, and the settlement is exact.
+
 ## Using it
 
 It opens on a made-up sample. Change that, or choose **Start over**.
@@ -16,7 +23,7 @@ It opens on a made-up sample. Change that, or choose **Start over**.
 3. Slide **Trade the guarantee for a share**. The percentage moves so that the venue's expected income holds, and you can save the result as a new deal. A guarantee that's typed under Terms changes by itself.
 4. Compare up to six deals on the charts, and press any point for its settlement.
 
-Changes are saved in the browser as you go, and can be undone until you reload. **Copy link** puts the whole plan in a link, with both sides' costs.
+Changes are saved in the browser as you go, and a typed figure when you press Enter or leave its field. The last 200 can be undone, until you reload or make a change in another tab. A tab that has missed another's save catches up, and asks you to make your change again. **Copy link** puts the whole plan in a link, with both sides' costs.
 
 ## How it reads a deal
 
@@ -42,14 +49,14 @@ These hold for every call that returns, and stop at the figures that are handed 
 - **No expense is recovered twice,** or for more than it cost. That rests on the first of the checks below.
 - **Every recovery names one of the run's costs,** whatever the page does to a plan. No deal recovers a cost that has just been added, and removing a cost removes its recoveries and no other term.
 - **The company's debt** is exactly what the others get beyond the takings. A recovery or a percentage never takes more than is in the pot.
-- **The venue gets at least its guarantee,** and crossing a step never leaves either side with less.
+- **The venue gets at least its guarantee,** and crossing a step never leaves either side with less of the money that's shared.
 - **A sellout** is every seat at every show's price, less the discounts, to the nearest penny, and working it out can't overflow. A smaller audience takes its proportion of that. Each side's costs are the sum of its own bills.
-- **Each turning point is exact.** Every audience from there up is enough, and one ticket fewer isn't. There's none only if a sellout falls short.
+- **Each turning point is exact.** Every audience from there up is enough, and one ticket fewer isn't. There's none only if a sellout falls short. Its percentage, from site/src/numbers.stet, is the least whole one that has that many tickets.
 - **Expected income** is what the contract pays in each case of the forecast, averaged by the odds above, to the nearest penny. It lies between the least and the most that those cases pay.
 - **The chance of a debt** is the share of those odds in which the company owes money, rounded up. It's 0% just when no audience from the worst case to the best leaves a debt. A debt that only lies between two whole percentages shows as 1%, whatever its odds.
 - **A trade gives the guarantee that was asked for, and moves every rate by the same shift,** until it reaches 0% or 100%. The steps' thresholds, the fees, the recoveries and the order stay as they were. Rates rise only for a lower guarantee, and fall only for a higher one.
-- **A trade never lowers the venue's expected income,** and any lower rates would, as far down as they may go.
-- **A trade is refused just when** the guarantee goes down and no rise in the rates would make up for it.
+- **A trade never lowers the venue's expected income,** and every lower shift would, as far down as the rates may go.
+- **A trade is refused just when** the guarantee goes down and no upward shift would make up for it.
 
 ## What's checked as it runs
 
@@ -62,11 +69,12 @@ These are checked whenever a plan is changed or loaded. A link that fails one is
 ## What's only tested
 
 - The settlement as it's drawn: its rows' order, payees, amounts and running balance, that they add up payee by payee to the totals, and the amount in the notice of a debt. site/src/audit.tests reads those back on generated plans, on shuffled deals that have every kind of term, after random use, and after each edit in sessions of twenty.
+- That the stubs and the table show the right turning points. site/src/turning_points.tests goes to each one and reads its settlement.
 - That the other edits do what was asked, such as moving a term, and that the slider trades from the terms that it began with.
-- That settling and forecasting don't overflow on the largest run that can be entered.
+- That settling, forecasting and trading don't overflow on the largest run that can be entered.
 - The rest of the page: its charts, headlines and table, the profits in them, its fields, saving, undo and links. It has only been tried in Chromium.
 
-Printing was only looked at, and the box that shows a link when the browser won't copy it hasn't been tried.
+Printing, and the box that shows a link when the browser won't copy it, have only been tried by hand.
 
 ## Stet's parts
 

@@ -40,7 +40,8 @@ pub fn Ledger.shareable(self) -> Pounds { max(@pot + @rent, 0) }
 pub fn Ledger.payment_for(self, clause: Clause, costs: [Cost], sales: Sales) -> Payment {
   claim result.amount >= 0
 
-  // A recovery or a percentage never takes more than is in the pot, so it can't cause a debt.
+  // A recovery or a percentage never takes more than is in the pot. It can still leave too little
+  // for a fee or a guarantee below it, which the company then owes.
   claim if @rent >= 0 and clause is :recovery(_) | :percentage(_) { result.amount <= max(@pot, 0) }
 
   match clause {
