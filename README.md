@@ -7,13 +7,6 @@ A web page for an Edinburgh fringe venue and a visiting company who are bargaini
     stet prove
     stet release        # writes the site to site/dist
 
-## Open questions
-
-1. **Should the largest run be much smaller?** If a deal leaves a side exactly on its turning point at every audience, as a 100% fee does, the page tries each ticket. With one term that takes under a second for 200,000 tickets. At the 24 million that can be entered, or sent in a link, it froze the page for over 100 seconds, and a saved plan does so on every visit. A lower limit would refuse plans that open today, and a search that gives up would no longer be exact.
-2. **Should opening a link keep the plan that it replaces?** Today it asks first, and Undo is the only way back. Keeping both would need a list of plans.
-3. **Should the slider work on a draft?** Today it changes the saved deal. A reload forgets the terms that the trade began with. After another edit to that deal, the run or the forecast, only Undo brings them back.
-4. **Should the page show each stretch of debt?** It shows one threshold, and hatches all that's below it. So an odd deal, such as a fee below a recovery, can be marked "In debt" at small audiences where it owes nothing. That never hides a debt, and the settlement is exact.
-
 ## Using it
 
 It opens on a made-up sample. Change that, or choose **Start over**.
@@ -24,6 +17,20 @@ It opens on a made-up sample. Change that, or choose **Start over**.
 4. Compare up to six deals on the charts, and press any point for its settlement.
 
 Changes are saved in the browser as you go, and a typed figure when you press Enter or leave its field. The last 200 can be undone, until you reload or make a change in another tab. A tab that has missed another's save catches up, and asks you to make your change again. **Copy link** puts the whole plan in a link, with both sides' costs.
+
+## A trade
+
+- The slider changes the deal, and the terms that it began from are saved with it. While the trade lasts, **Put it back** gives exactly those terms, less the recovery of any cost that has been removed.
+- It lasts until **Put it back**, **Keep it**, **Save as a new deal**, or an edit to that deal's terms by hand. Deleting the deal, starting over or opening a link also ends it, and Undo brings it back. Sliding back to the starting guarantee restores the starting terms, which leaves nothing to put back or keep.
+- A change to the run or the forecast doesn't move the traded rates. If the same trade made now would give other rates, or be refused, the panel says that it's out of date, and gives the venue's expected income under both sets of terms. The next move works from the starting terms, on the current figures.
+- A link, or a copy of a deal, has the terms as they stand, without the starting terms.
+- The slider ends at the first notch, at or above the starting guarantee, where a share of 0% is enough. A higher guarantee can be typed.
+
+## Limits
+
+- **Figures are worked out for runs of up to 100,000 tickets,** which is seats times shows. A larger run still opens, and can be edited, saved and sent. A sentence takes the place of its figures, and the editor gives only the totals of what was entered: the sellout and each side's costs.
+- **Opening a link replaces the plan,** after asking. Undo is the only way back.
+- **A debt has one threshold,** and all that's below it is hatched. So an odd deal, such as a fee below a recovery, can be marked "In debt" at small audiences where it owes nothing. That never hides a debt, and the settlement is exact.
 
 ## How it reads a deal
 
