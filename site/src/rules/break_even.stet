@@ -6,10 +6,16 @@ import ./more_money { more_tickets_take_more, all_terms_keep_the_lead }
 import ./run { Cost, Run, Sellout, Side }
 import ./settlement { pay_out }
 
+// A search may have to try every audience, as it does under a 100% fee. On a larger run than this,
+// that would freeze the page.
+pub const ticket_limit = 100_000
+
 // Each is a number of tickets, or none if even a sellout isn't enough.
 pub data Milestones { out_of_debt: Int?, company_even: Int?, venue_even: Int? }
 
 pub fn milestones(terms: [Term], run: Run) -> Milestones {
+  require run.sellout().tickets <= ticket_limit
+
   spec house = run.sellout()
   claim is_turning_point(result.out_of_debt, terms, run.costs, house, :company, 0, house.tickets)
   claim is_turning_point(
@@ -42,7 +48,7 @@ pub fn milestones(terms: [Term], run: Run) -> Milestones {
 
 // Whether any audience from `fewest` tickets to `most` leaves the company owing money.
 pub fn can_owe(terms: [Term], costs: [Cost], sellout: Sellout, fewest: Int, most: Int) -> Bool {
-  require 0 <= fewest <= most <= sellout.tickets
+  require 0 <= fewest <= most <= sellout.tickets <= ticket_limit
   claim result
     == any tickets in fewest..=most { paid(terms, costs, sellout, :company, tickets) < 0 }
 

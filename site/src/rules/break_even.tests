@@ -24,7 +24,8 @@ test "a debt that only appears once tickets sell isn't missed" {
 
 test "the largest run is searched without trying each audience" {
   terms = numbered([commission(50), guarantee(10_000_000), percentage(40)])
-  expect milestones(terms, largest_run()).out_of_debt == 20_000
+  sellout = largest_run().sellout()
+  expect audience_needed(terms, [], sellout, :company, 0, sellout.tickets) == 20_000
 }
 
 test "the search agrees with trying every audience" (
