@@ -5,6 +5,8 @@ import widgets/tabs
 import widgets/toasts
 import widgets/tooltips
 import ./desk
+import ./numbers { ticket_count }
+import ./rules/break_even { ticket_limit }
 import ./views/charts { Charts }
 import ./views/comparison { Comparison }
 import ./views/deal_bar { DealBar }
@@ -42,9 +44,11 @@ view Page() {
       }
       <DealBar/>
       <tabs.Panel id="deals" class="workspace">
-        <div class="overview"><Headlines/><TradePanel/><Charts/></div>
+        <div class="overview">
+          if desk.has_figures { <Headlines/><TradePanel/><Charts/> } else { <TooLarge/> }
+        </div>
         <Editor/>
-        <div class="details"><Statement/><Comparison/></div>
+        if desk.has_figures { <div class="details"><Statement/><Comparison/></div> }
       </tabs.Panel>
     </main>
     <LinkOpener/>
@@ -52,4 +56,10 @@ view Page() {
     <toasts.ToastList/>
     <tooltips.Tooltips/>
   </div>
+}
+
+view TooLarge() {
+  <p class="alert warning" role="status">
+    "This run has {ticket_count(desk.sellout.tickets)}, and figures are only worked out for runs of up to {ticket_limit.with_commas()}."
+  </p>
 }

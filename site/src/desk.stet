@@ -2,7 +2,7 @@
 import storage
 import extra/undo { History }
 import widgets/toasts
-import ./rules/break_even { milestones }
+import ./rules/break_even { milestones, ticket_limit }
 import ./rules/deal { Terms }
 import ./rules/money { rounded }
 import ./rules/plan { Deal, DealId, Plan, max_deals }
@@ -21,6 +21,9 @@ var chosen_id: DealId = 0
 pub live current = @saved.value
 pub live run = @current.run
 pub live sellout = @run.sellout()
+
+// A run over the limit can be edited, but nothing may read its deals' figures.
+pub live has_figures = @sellout.tickets <= ticket_limit
 
 // The chosen deal may have gone, by an undo or in another tab.
 pub live deal = @current.deals.first_where(other => other.id == @chosen_id) else @current.deals[0]

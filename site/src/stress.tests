@@ -3,7 +3,7 @@ import json
 import test_tabs { BrowserTab, css, open_tab }
 import ./audit { audience_slider, expect_sound }
 import ./page_helpers { enter, offer, open_plan, plan_for, shares }
-import ./rules/fixtures { busy_terms, largest_run, small_run }
+import ./rules/fixtures { busy_terms, small_run }
 import ./rules/forecast { Forecast }
 import ./rules/plan { Deal, Plan }
 import ./rules/run { Price, Run }
@@ -23,12 +23,25 @@ fn expect_all_sound(tab: BrowserTab, plan: Plan) {
   }
 }
 
-test "the largest run is settled to the penny" {
+// A run over the limit has no settlement, so this takes seats out until it has.
+fn shrink_to_fit(tab: BrowserTab, edit plan: Plan) {
+  most_seats = 100_000 / plan.run.shows()
+  if plan.run.seats <= most_seats { return }
+  expect tab.count(css(".statement")) == 0
+  tab.click(css(".editor [role=tab]", text: "House"))
+  tab.type(css(".house .number-field input"), "{most_seats}")
+  tab.press("enter")
+  tab.click(css(".editor [role=tab]", text: "Terms"))
+  plan.set_seats(most_seats)
+}
+
+test "the largest run that has figures is settled to the penny" {
   // It has no costs to recover, so the venue gets 40% of 95%.
-  plan = plan_for(largest_run(), offer())
+  run = Run { seats: 500, prices: [Price { name: "", shows: 200, ticket: 1000 }] }
+  plan = plan_for(run, offer())
   tab = open_plan(plan)
-  enter(tab, "Tickets sold", "23,999,999")
-  expect shares(tab)[..3] == ["£23,999,999,000.00", "£1,199,999,950.00", "£9,119,999,620.00"]
+  enter(tab, "Tickets sold", "99,999")
+  expect shares(tab)[..3] == ["£99,999,000.00", "£4,999,950.00", "£37,999,620.00"]
   expect_all_sound(tab, plan)
 }
 
@@ -40,10 +53,13 @@ test "so is one free seat" {
   expect_all_sound(tab, plan)
 }
 
-test "any plan that a link could hold is shown, and adds up" (plan: Plan) {
+test "any plan that a link could hold is shown, and adds up" (sent: Plan) {
   set_time_limit(5m)
+  var plan = copy sent
+  tab = open_plan(plan)
+  shrink_to_fit(tab, edit plan)
   shown = plan.deals.first_where(deal => deal.id == 0) else plan.deals[0]
-  expect_sound(open_plan(plan), shown.terms, plan.run)
+  expect_sound(tab, shown.terms, plan.run)
 }
 
 // A generated Plan seldom has more than two terms in a deal.
@@ -60,5 +76,7 @@ test "the page adds up after random use" {
   tab.run_random_steps(80)
   tab.reload()
   saved = tab.stored(:local, "plan") else panic("some step changed the plan")
-  expect_all_sound(tab, json.decode<Plan>(saved))
+  var plan = json.decode<Plan>(saved)
+  shrink_to_fit(tab, edit plan)
+  expect_all_sound(tab, plan)
 }

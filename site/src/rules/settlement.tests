@@ -1,6 +1,7 @@
 import ./deal { Charge, Clause, Fee }
 import ./fixtures {
-  commission, guarantee, numbered, percentage, posters, recovery, small_run, technician,
+  commission, guarantee, largest_run, numbered, percentage, posters, recovery, small_run,
+  technician,
 }
 
 fn settled(clauses: [Clause], tickets: Int) -> Settlement {
@@ -65,4 +66,10 @@ test "each kind of fee" {
 test "with no terms, or a cost that isn't listed, the company keeps everything" {
   expect shares([], 70) == (0, 0, 700)
   expect shares([recovery(99)], 70) == (0, 0, 700)
+}
+
+test "the largest run that can be entered is settled to the penny" {
+  terms = numbered([commission(5), guarantee(1800), percentage(40)])
+  closing = settle(terms, [], largest_run().sellout().sales(23_999_999)).closing
+  expect (closing.fees, closing.venue()) == (1_199_999_950, 9_119_999_620)
 }

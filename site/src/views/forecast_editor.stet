@@ -25,9 +25,11 @@ pub view ForecastEditor() {
     on.slide={save(@guess.with_likeliest(value), "likeliest")}
   />
   <Case label="Best case" fullness={@guess.best} on.slide={save(@guess.with_best(value), "best")}/>
-  <p class="summary">
-    "Under this deal the venue can expect {expected(:venue)} and the company {expected(:company)}, before their own costs."
-  </p>
+  if desk.has_figures {
+    <p class="summary">
+      "Under this deal the venue can expect {expected(:venue)} and the company {expected(:company)}, before their own costs."
+    </p>
+  }
 }
 
 fn save(forecast: Forecast, slider: Text) {
