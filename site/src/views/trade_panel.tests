@@ -125,3 +125,47 @@ test "however two deals' trades are interleaved, made or refused, each goes back
     expect figures(tab) == original
   }
 }
+
+// The sample's "Venue’s offer", slid from £7,000 to £3,000.
+fn open_slid() -> BrowserTab {
+  tab = open_tab("/")
+  tab.type(slider, "3000")
+  expect figures(tab) == "3,000 and 46.14" and tab.value("Step 1 percentage") == "36.14"
+  tab
+}
+
+fn expect_the_first_offer(tab: BrowserTab) {
+  expect figures(tab) == "7,000 and 40" and tab.value("Step 1 percentage") == "30"
+  expect not tab.is_visible("Put it back")
+}
+
+fn set_best_case(tab: BrowserTab, fullness: Int) {
+  tab.click(role(:tab, "Forecast"))
+  tab.type("Best case", "{fullness}")
+  tab.click(role(:tab, "Terms"))
+}
+
+test "a trade can be put back after a reload" {
+  tab = open_slid()
+  tab.reload()
+  tab.click("Put it back")
+  expect_the_first_offer(tab)
+}
+
+test "and after a change to the forecast" {
+  tab = open_slid()
+  set_best_case(tab, 80)
+  tab.click("Put it back")
+  expect_the_first_offer(tab)
+}
+
+test "and after a cost is removed, whose recovery doesn't come back or pass to a new cost" {
+  tab = open_slid()
+  for step in ["Costs", "Remove Technician", "Add a venue cost", "Terms", "Put it back"] {
+    tab.click(step)
+  }
+
+  expect_the_first_offer(tab)
+  expect tab.texts(css(".term h3"))
+    == ["1. Box office commission", "2. Guarantee", "3. Venue’s percentage"]
+}
