@@ -1,20 +1,14 @@
 // Long sessions of edits to the terms and the costs, compared with a plain list of the terms'
 // names. `run_random_steps` spreads itself over the whole page, and seldom strings these together.
-import json
 import random
 import test_tabs { BrowserTab, css, role }
 import ./audit { audience_slider, expect_sound }
-import ./page_helpers { enter, offer, open_deal }
-import ./rules/plan { Plan }
+import ./page_helpers { enter, offer, open_deal, saved_plan }
 import ./rules/run { Cost, Side }
 
 with test_tabs
 
 type Edit = move_term | remove_term | recover_cost | add_cost | remove_cost | trade
-
-fn saved_plan(tab: BrowserTab) -> Plan {
-  json.decode<Plan>(tab.stored(:local, "plan") else panic("the test saved a plan"))
-}
 
 // Without their numbers.
 fn term_names(tab: BrowserTab) -> List<Text> {

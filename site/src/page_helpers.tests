@@ -39,6 +39,10 @@ pub fn open_plan(plan: Plan) -> BrowserTab {
   tab
 }
 
+pub fn saved_plan(tab: BrowserTab) -> Plan {
+  json.decode<Plan>(tab.stored(:local, "plan") else panic("the test saved a plan"))
+}
+
 pub fn open_deal(clauses: [Clause]) -> BrowserTab { open_plan(small_plan(clauses)) }
 
 pub fn enter(tab: BrowserTab, field: Str, text: Str) {

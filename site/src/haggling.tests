@@ -1,0 +1,67 @@
+// How long a trade lasts, and what it goes back to.
+import random
+import test_tabs { BrowserTab, open_tab, role }
+import ./page_helpers { enter, open_plan, saved_plan }
+import ./rules/deal { Term, scale_in }
+import ./sample { sample_plan }
+
+with test_tabs
+
+// None of these ends a trade.
+type Event = move | reload | forecast | seats | remove_cost | add_cost | rename | other_deal
+
+// The trade is on the first deal. `first_terms` is what putting it back should give.
+fn go_through(tab: BrowserTab, event: Event, edit first_terms: List<Term>, edit dice: random.Rng) {
+  plan = saved_plan(tab)
+  match event {
+    :move => enter(tab, "Guarantee to trade", "{dice.below(6000)}")
+    :reload => tab.reload()
+    :forecast => {
+      tab.click(role(:tab, "Forecast"))
+      tab.type("Best case", "{dice.below(101)}")
+    }
+    :seats => {
+      tab.click(role(:tab, "House"))
+      for seats in [10_000, 50 + dice.below(200)] { enter(tab, "Seats", "{seats}") }
+    }
+    :remove_cost => {
+      cost = plan.run.costs[dice.below(3)]
+      tab.click(role(:tab, "Costs"))
+      tab.click("Remove {cost.name}")
+      first_terms.retain(term => not term.recovers(cost.id))
+    }
+    :add_cost => {
+      tab.click(role(:tab, "Costs"))
+      tab.click("Add a venue cost")
+    }
+    :rename => enter(tab, "The deal’s name", "Offer {dice.below(100)}")
+    :other_deal => {
+      tab.click(role(:tab, "Company’s counter"))
+      enter(tab, "Guarantee to trade", "{dice.below(6000)}")
+      enter(tab, "First percentage", "{dice.below(100)}")
+      tab.click(role(:tab, plan.deals[0].name))
+    }
+  }
+
+  tab.click(role(:tab, "Terms"))
+}
+
+test "whatever happens meanwhile, in either tab, a trade goes back to the terms that it began from" {
+  set_time_limit(5m)
+  var dice = random.new(each(0..6))
+  tabs = [open_plan(sample_plan), open_tab("/")]
+  var first_terms: List<Term> = sample_plan.deals[0].terms
+  enter(tabs[0], "Guarantee to trade", "3000")
+  var events = List.filled_by(2 * Event.all.size, at => Event.all[at / 2])
+  dice.shuffle(edit events)
+  for event in events {
+    before = saved_plan(tabs[0]).deals[0].terms
+    go_through(tabs[dice.below(2)], event, edit first_terms, edit dice)
+
+    // Only a move changes the rates.
+    expect event == :move or scale_in(saved_plan(tabs[0]).deals[0].terms) == scale_in(before)
+  }
+
+  tabs[1].click("Put it back")
+  expect saved_plan(tabs[0]).deals[0].terms == first_terms
+}
