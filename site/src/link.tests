@@ -1,8 +1,9 @@
 import ./sample { sample_plan }
 
-test "a link gives back the plan that was put in it" (plan: Plan) {
+test "a link gives back the run, the forecast and the deals that were put in it" (plan: Plan) {
   (address, fragment) = link_to(plan, "/deals#old").cut('#')
-  expect address == "/deals" and plan_in(fragment else "") == plan
+  expect address == "/deals"
+    and plan_in(fragment else "") == Plan(plan.run, plan.forecast, plan.deals)
 }
 
 test "a link that was edited to break a rule is refused" {
@@ -16,4 +17,12 @@ test "a link that was edited to break a rule is refused" {
   text = json.encode(sample_plan)
   expect text.contains(honest)
   expect plan_in(marker + codec.base64_url(text.replace(honest, edited))) is none
+}
+
+test "starting terms are neither sent in a link, nor taken from one that was edited to have them" {
+  var plan = copy sample_plan
+  expect plan.trade(sample_plan.deals[0], 3000)
+  as_it_stands = Plan(plan.run, plan.forecast, plan.deals)
+  expect plan != as_it_stands and link_to(plan, "/") == link_to(as_it_stands, "/")
+  expect plan_in(marker + codec.base64_url(json.encode(plan))) == as_it_stands
 }

@@ -1,8 +1,10 @@
-// Everything that's saved: the run, its forecast, and the deals that are being compared.
+// Everything that's saved: the run, its forecast, the deals, and where their trades began.
 import json { Json }
 import ./deal { Clause, Term, Terms, max_terms, repeats }
 import ./forecast { Forecast }
+import ./money { Amount }
 import ./run { Cost, Discounts, Id, Name, Prices, Run, Seats, Side }
+import ./trade { traded }
 
 // There's a colour for each id, and more lines than this would crowd the chart.
 pub const max_deals = 6
@@ -15,7 +17,13 @@ pub type Deals = List<Deal>
     every j in 0..i { it[i].id != it[j].id }
   }
 
-pub type Plan { pub readonly run: Run, pub forecast: Forecast, pub readonly deals: Deals }
+// For each deal that's being traded, `trades` has the terms that it began from.
+pub type Plan {
+  pub readonly run: Run,
+  pub forecast: Forecast,
+  pub readonly deals: Deals,
+  trades: Map<DealId, Terms> = Map(),
+}
   // Every recovery names one of the run's costs. A stray one would attach itself to the next cost
   // that's given its id.
   claim every deal in @deals {
@@ -24,6 +32,10 @@ pub type Plan { pub readonly run: Run, pub forecast: Forecast, pub readonly deal
         any cost in @run.costs { cost.id == recovery.cost }
       }
     }
+  }
+  // A trade can't outlive its deal, or a cost that it would recover, and pass to the next one.
+  claim every id, terms in @trades {
+    (any deal in @deals { deal.id == id }) and every term in terms { fits(term, @run.costs) }
   }
 
 // Version 1 allowed stray recoveries, so one may be saved in a browser or sent in a link. It paid
@@ -113,12 +125,14 @@ pub fn Plan.remove_cost(edit self, id: Id) {
 
   costs = @run.costs.filter(cost => cost.id != id)
   @deals = @deals.map(deal => deal.recovering_only(costs))
+  for _, edit terms in @trades { terms.retain(term => not term.recovers(id)) }
   @run.costs = costs
 }
 
-// Here and in `add_deal`, stray recoveries are left out.
+// A change to a deal's terms ends its trade. Here and in `add_deal`, stray recoveries are left out.
 pub fn Plan.replace_deal(edit self, edited: Deal) {
   new_deal = edited.recovering_only(@run.costs)
+  if @deal(edited.id)?.terms != new_deal.terms { @end_trade(edited.id) }
   @deals = @deals.map(deal => if deal.id == new_deal.id { new_deal } else { deal })
 }
 
@@ -169,4 +183,36 @@ fn Plan.unused_name(self, wanted: Name) -> Name {
   name
 }
 
-pub fn Plan.remove_deal(edit self, id: DealId) { @deals.retain(deal => deal.id != id) }
+pub fn Plan.remove_deal(edit self, id: DealId) {
+  @end_trade(id)
+  @deals.retain(deal => deal.id != id)
+}
+
+fn Plan.deal(self, id: DealId) -> Deal? { @deals.first_where(deal => deal.id == id) }
+
+// The terms that a deal's trade began from, or its own if it isn't being traded.
+pub fn Plan.starting_terms(self, deal: Deal) -> Terms { @trades.get(deal.id) else deal.terms }
+
+// Each move is worked out from the starting terms, so rounding can't build up, and going back to
+// the first guarantee restores them exactly. Returns false if no share would make up for it.
+pub fn Plan.trade(edit self, deal: Deal, guarantee: Amount) -> Bool {
+  require @deals.has(deal)
+
+  start = @starting_terms(deal)
+  terms = traded(start, guarantee, @run, @forecast) else return false
+  @replace_deal(Deal { ..deal, terms })
+  if terms != start { @trades[deal.id] = start }
+  true
+}
+
+pub fn Plan.put_back(edit self, deal: Deal) {
+  require @deals.has(deal)
+
+  @replace_deal(Deal { ..deal, terms: @starting_terms(deal) })
+}
+
+// The deal keeps the terms that it has now.
+fn Plan.end_trade(edit self, id: DealId) { @trades.swap_remove(id) }
+
+// The deals as they stand, which is all that the other side is sent.
+pub fn Plan.without_trades(self) -> Plan { Plan { ..self, trades: Map() } }

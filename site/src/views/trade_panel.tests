@@ -53,15 +53,15 @@ test "a trade can be put back, or saved beside the deal that it began from" {
   expect figures(tab) == "2,000 and 20"
 }
 
-test "after any other change, a trade holds what the venue expects now" {
+test "after a change to the run, the next move works from the starting terms" {
   tab = open_trade()
   tab.type(slider, "1000")
   tab.click("House")
   enter(tab, "Seats", "100")
   tab.type(slider, "0")
 
-  // That's £1,000 and 40% of £9,000, out of £10,000.
-  expect tab.texts(css(".share strong")) == ["46%"]
+  // That's £2,000 and 20% of £8,000, out of £10,000.
+  expect tab.texts(css(".share strong")) == ["36%"]
 }
 
 test "a trade that can't hold is refused, and changes nothing" {
