@@ -68,6 +68,15 @@ test "whatever is done to an old view of the plan, the newest is kept and shown"
   expect deal_names(tab) == ["Offer", "Halves", "Untitled deal"]
 }
 
+test "nor is a trade ended on an old view of the plan" {
+  tab = open_tab("/")
+  enter(tab, "Guarantee to trade", "3000")
+  theirs = small_plan(offer())
+  save_unheard(tab, theirs)
+  tab.click(each("Put it back", "Keep it", "Save as a new deal"))
+  expect_caught_up(tab, theirs)
+}
+
 test "a tab that thinks it has only the sample doesn't replace real work unasked" {
   tab = open_tab("/")
   theirs = small_plan(offer())

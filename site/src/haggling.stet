@@ -33,6 +33,8 @@ pub fn offer(guarantee: Amount) {
 
 pub fn put_back() { desk.change(plan => plan.put_back(desk.deal)) }
 
+pub fn keep() { desk.change(plan => plan.end_trade(desk.deal.id)) }
+
 // Keeps the traded terms as a deal of their own, and puts the original back beside it.
 pub fn save_as_new() {
   deal = copy desk.deal

@@ -1,6 +1,7 @@
 // How long a trade lasts, and what it goes back to.
 import random
 import test_tabs { BrowserTab, open_tab, role }
+import ./link { link_to }
 import ./page_helpers { enter, open_plan, saved_plan }
 import ./rules/deal { Term, scale_in }
 import ./sample { sample_plan }
@@ -64,4 +65,72 @@ test "whatever happens meanwhile, in either tab, a trade goes back to the terms 
 
   tabs[1].click("Put it back")
   expect saved_plan(tabs[0]).deals[0].terms == first_terms
+}
+
+fn open_traded() -> BrowserTab {
+  tab = open_tab("/")
+  enter(tab, "Guarantee to trade", "3000")
+  tab
+}
+
+type Ending =
+  | put_back
+  | keep
+  | save_as_new
+  | change_a_term
+  | add_a_term
+  | remove_a_term
+  | move_a_term
+  | delete_deal
+  | start_over
+  | open_link
+
+fn end_by(tab: BrowserTab, ending: Ending) {
+  match ending {
+    :put_back => tab.click("Put it back")
+    :keep => tab.click("Keep it")
+    :save_as_new => tab.click("Save as a new deal")
+    :change_a_term => enter(tab, "Box office commission", "5")
+    :add_a_term => for step in ["Add a term", "Outside fee"] { tab.click(step) }
+    :remove_a_term => tab.click("Remove Recover Technician")
+    :move_a_term => {
+      tab.press_in("Move Guarantee", "space")
+      for key in ["down", "space"] { tab.press(key) }
+    }
+    :delete_deal => tab.click("Delete this deal")
+    :start_over => for step in ["Start over", "With the sample", "Replace them"] { tab.click(step) }
+    :open_link => {
+      tab.visit(link_to(saved_plan(tab), "/"))
+      tab.click("Open them")
+    }
+  }
+}
+
+test "each of these ends a trade, and Undo brings it back" {
+  set_time_limit(2m)
+  tab = open_traded()
+  end_by(tab, each(Ending.all))
+  plan = saved_plan(tab)
+  expect plan == plan.without_trades() and not tab.is_visible("Put it back")
+  tab.click("Undo")
+  tab.click(role(:tab, "Venue’s offer"))
+  tab.click("Put it back")
+  expect saved_plan(tab) == sample_plan
+}
+
+test "a term that's entered again as it was doesn't end a trade" {
+  tab = open_traded()
+  enter(tab, "Box office commission", "4.80%")
+  tab.click("Put it back")
+  expect saved_plan(tab) == sample_plan
+}
+
+test "a trade doesn't pass to a copy of its deal, or to a deal that's given its id" {
+  tab = open_traded()
+  tab.click("Copy this deal")
+  expect tab.value("Guaranteed minimum") == "3,000" and not tab.is_visible("Put it back")
+  tab.click(role(:tab, "Venue’s offer"))
+  expect tab.is_visible("Put it back")
+  for step in ["Delete this deal", "New deal"] { tab.click(step) }
+  expect saved_plan(tab).deals[3].id == 0 and not tab.is_visible("Put it back")
 }

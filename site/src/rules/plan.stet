@@ -212,7 +212,7 @@ pub fn Plan.put_back(edit self, deal: Deal) {
 }
 
 // The deal keeps the terms that it has now.
-fn Plan.end_trade(edit self, id: DealId) { @trades.swap_remove(id) }
+pub fn Plan.end_trade(edit self, id: DealId) { @trades.swap_remove(id) }
 
 // The deals as they stand, which is all that the other side is sent.
 pub fn Plan.without_trades(self) -> Plan { Plan { ..self, trades: Map() } }

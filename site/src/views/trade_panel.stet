@@ -27,6 +27,7 @@ pub view TradePanel() {
       if haggling.has_moved {
         <div class="row">
           <button class="ghost small" on.click={haggling.put_back()}>"Put it back"</button>
+          <button class="ghost small" on.click={haggling.keep()}>"Keep it"</button>
           <button
             class="primary small"
             disabled={not desk.has_room}

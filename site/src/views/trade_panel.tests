@@ -169,3 +169,22 @@ test "and after a cost is removed, whose recovery doesn't come back or pass to a
   expect tab.texts(css(".term h3"))
     == ["1. Box office commission", "2. Guarantee", "3. Venue’s percentage"]
 }
+
+test "a trade that's kept can't be put back, until that's undone" {
+  tab = open_slid()
+  tab.reload()
+  tab.click("Keep it")
+  expect figures(tab) == "3,000 and 46.14" and tab.value("Step 1 percentage") == "36.14"
+  expect not tab.is_visible("Put it back") and not tab.is_visible("Keep it")
+  tab.click("Undo")
+  tab.click("Put it back")
+  expect_the_first_offer(tab)
+}
+
+test "the next trade begins from the terms that were kept" {
+  tab = open_slid()
+  tab.click("Keep it")
+  tab.type(slider, "0")
+  tab.click("Put it back")
+  expect figures(tab) == "3,000 and 46.14"
+}
