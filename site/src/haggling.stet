@@ -18,8 +18,14 @@ var moves = Map<DealId, Move>()
 live latest: Move? = @moves.get(desk.deal.id)
 live situation = (@start, desk.deal, desk.run, desk.current.forecast)
 
-// A refusal only stands until something changes.
-pub live refused = if @latest?.left_at == @situation { @latest?.refused } else { none }
+// A move's answer only stands until something changes.
+live standing = if @latest?.left_at == @situation { @latest } else { none }
+
+pub live refused = @standing?.refused
+
+// A move that has just been made is up to date, so the slider doesn't search twice.
+live is_just_made = @standing is not none and @refused is none
+pub live is_out_of_date = not @is_just_made and desk.current.is_out_of_date(desk.deal)
 
 pub fn offer(guarantee: Amount) {
   deal = copy desk.deal

@@ -1,6 +1,6 @@
 // Everything that's saved: the run, its forecast, the deals, and where their trades began.
 import json { Json }
-import ./deal { Clause, Term, Terms, max_terms, repeats }
+import ./deal { Clause, Term, Terms, guarantee_in, max_terms, repeats }
 import ./forecast { Forecast }
 import ./money { Amount }
 import ./run { Cost, Discounts, Id, Name, Prices, Run, Seats, Side }
@@ -203,6 +203,13 @@ pub fn Plan.trade(edit self, deal: Deal, guarantee: Amount) -> Bool {
   @replace_deal(Deal { ..deal, terms })
   if terms != start { @trades[deal.id] = start }
   true
+}
+
+// Whether the same trade, made now, would give other rates or be refused.
+pub fn Plan.is_out_of_date(self, deal: Deal) -> Bool {
+  start = @trades.get(deal.id) else return false
+  guarantee = guarantee_in(deal.terms) else return false
+  traded(start, guarantee.amount, @run, @forecast) != deal.terms
 }
 
 pub fn Plan.put_back(edit self, deal: Deal) {

@@ -41,7 +41,11 @@ pub view TradePanel() {
     if guarantee_in(desk.deal.terms) is some(guarantee)
         and scale_in(desk.deal.terms) is some(scale) {
       <Seesaw key={desk.deal.id} guarantee={guarantee.amount} scale={scale}/>
-      <p class="verdict" class.loss={haggling.refused is not none} role="status">
+      <p
+        class="verdict"
+        class.loss={haggling.refused is not none or haggling.is_out_of_date}
+        role="status"
+      >
         {verdict(guarantee.amount, scale)}
       </p>
     } else {
@@ -82,8 +86,13 @@ view Seesaw(guarantee: Amount, scale: Scale) {
 
 fn verdict(guarantee: Amount, scale: Scale) -> Text {
   (before, now) = (pounds(@expected_before), pounds(@expected_now))
+  both = "{now}, against {before} with {pounds(@first_guarantee)} guaranteed"
+  out_of_date = "This trade is out of date: the venue expects {both}."
   if haggling.refused is some(amount) {
-    "The guarantee can’t go down to {pounds(amount)}. However far its share rose, the venue would expect less than {before}."
+    refusal = "The guarantee can’t go down to {pounds(amount)}. However far its share rose, the venue would expect less than {before}."
+    if haggling.is_out_of_date { "{refusal} {out_of_date}" } else { refusal }
+  } else if haggling.is_out_of_date {
+    "{out_of_date} Move the guarantee to trade on the current figures."
   } else if not haggling.has_moved {
     "On the forecast, the venue expects {about(@expected_now)}. Slide the guarantee, and its share moves to hold that."
   } else if guarantee > @first_guarantee and scale.is_nothing() and now != before {
@@ -91,6 +100,6 @@ fn verdict(guarantee: Amount, scale: Scale) -> Text {
   } else if scale == scale_in(haggling.start) and now == before {
     "The venue still expects {now}. On this forecast the change makes no difference to it, so the share stays."
   } else {
-    "The venue’s expected income holds: {now}, against {before} with {pounds(@first_guarantee)} guaranteed."
+    "The venue’s expected income holds: {both}."
   }
 }

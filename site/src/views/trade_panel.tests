@@ -188,3 +188,52 @@ test "the next trade begins from the terms that were kept" {
   tab.click("Put it back")
   expect figures(tab) == "3,000 and 46.14"
 }
+
+fn verdict_on(tab: BrowserTab) -> Text { tab.texts(css(".verdict"))[0] }
+
+test "a new forecast leaves a trade out of date, until the next move" {
+  tab = open_slid()
+  set_best_case(tab, 80)
+  for _ in 0..2 {
+    expect figures(tab) == "3,000 and 46.14" and tab.value("Step 1 percentage") == "36.14"
+    expect verdict_on(tab).starts_with(
+      "This trade is out of date: the venue expects £8,164.28, against £8,476.24 with £7,000 guaranteed."
+    )
+    tab.reload()
+  }
+
+  tab.type(slider, "4000")
+  expect figures(tab) == "4,000 and 47.75" and tab.value("Step 1 percentage") == "37.75"
+  expect verdict_on(tab)
+    == "The venue’s expected income holds: £8,476.99, against £8,476.24 with £7,000 guaranteed."
+  tab.click("Save as a new deal")
+  expect deal_names(tab)[3] == "£4,000 guarantee" and figures(tab) == "4,000 and 47.75"
+  tab.click(role(:tab, "Venue’s offer"))
+  expect_the_first_offer(tab)
+}
+
+test "a trade isn't out of date while it would give the same rates" {
+  tab = open_slid()
+  holds = verdict_on(tab)
+  expect holds.starts_with("The venue’s expected income holds")
+  tab.reload()
+  expect verdict_on(tab) == holds
+  for fullness in [80, 95] { set_best_case(tab, fullness) }
+  tab.click("Costs")
+  enter(tab, "Wages", "5000")
+  expect verdict_on(tab) == holds
+  enter(tab, "Technician", "5000")
+  expect verdict_on(tab).contains("out of date")
+}
+
+test "a trade that would now be refused is out of date, and stays so when a move is refused" {
+  // A tenth of a house takes £1,000, so the venue gets just its guarantee.
+  tab = open_trade()
+  tab.type(slider, "1000")
+  set_best_case(tab, 10)
+  out_of_date = "out of date: the venue expects £1,000, against £2,000 with £2,000 guaranteed."
+  expect verdict_on(tab).contains(out_of_date)
+  tab.type(slider, "1500")
+  expect verdict_on(tab).starts_with("The guarantee can’t go down to £1,500.")
+  expect verdict_on(tab).contains(out_of_date) and figures(tab) == "1,000 and 40"
+}
