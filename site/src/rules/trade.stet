@@ -6,7 +6,7 @@ import ./expectation { expected_pence }
 import ./forecast { Forecast }
 import ./higher_guarantee { only_a_lower_guarantee_costs }
 import ./higher_rates { ceiling_covers, ceiling_pence }
-import ./money { Amount, Percentage, Pounds, Rate, whole_rate }
+import ./money { Amount, Percentage, Pounds, Rate, max_amount, whole_rate }
 import ./run { Run }
 import ./scale { Scale, Step }
 
@@ -91,6 +91,24 @@ pub fn traded(terms: Terms, guarantee: Amount, run: Run, forecast: Forecast) -> 
 
   shift = try shift_for(terms, guarantee, run, forecast)
   adjusted(terms, guarantee, shift)
+}
+
+// The least guarantee, from the deal's own upwards, at which a share of 0% is enough. It's none if
+// that's more than can be entered. Bisection will do, since a higher guarantee never pays less.
+pub fn guarantee_without_share(terms: Terms, run: Run, forecast: Forecast) -> Amount? {
+  target = forecast.expected_income(terms, run, :venue)
+  var low = (guarantee_in(terms)?.amount else 0).units, high = max_amount.units + 1
+  while low < high {
+    middle = (low + high) / 2
+    without_share = adjusted(terms, Pounds.units(middle), -whole_rate)
+    if forecast.expected_income(without_share, run, :venue) >= target {
+      high = middle
+    } else {
+      low = middle + 1
+    }
+  }
+
+  Amount.of(Pounds.units(low))
 }
 
 fn adjusted(terms: [Term], guarantee: Amount, shift: Int) -> List<Term> {

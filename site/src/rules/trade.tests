@@ -1,6 +1,6 @@
 import ./fixtures {
-  commission, guarantee, largest_run, numbered, percentage, posters, recovery, small_run,
-  technician,
+  busy_terms, commission, guarantee, largest_run, numbered, percentage, posters, recovery,
+  small_run, technician,
 }
 
 const half_full = Forecast { worst: 50, likeliest: 50, best: 50 }
@@ -86,4 +86,14 @@ test "a trade on the largest run doesn't overflow" {
   // Half the guarantee is 0.042% of the £12,000,000,000 that half a house takes.
   expect traded(terms, 0, largest_run(), Forecast { worst: 1, likeliest: 50, best: 99 })
     == numbered([guarantee(0, is_on_top: true), percentage(50.05)])
+}
+
+test "a trade reaches 0% at the guarantee that needs no share, and not a penny sooner" {
+  terms = busy_terms(each(0..40))
+  amount = guarantee_without_share(terms, small_run(), wide) else panic("the run is small")
+  if amount == guarantee_in(terms)?.amount { return }
+  expect traded(terms, amount, small_run(), wide) == adjusted(terms, amount, -10_000)
+  penny_less = adjusted(terms, amount - 0.01, -10_000)
+  expect wide.expected_income(penny_less, small_run(), :venue)
+    < wide.expected_income(terms, small_run(), :venue)
 }

@@ -5,20 +5,22 @@ import ../numbers { about, percent, pounds }
 import ../rules/deal { Term, guarantee_in, scale_in }
 import ../rules/money { Amount, Pounds, max_amount }
 import ../rules/scale { Scale }
+import ../rules/trade { guarantee_without_share }
 import ../wording { describe_steps }
 import ./inputs { MoneyField }
 
-fn expected(terms: [Term]) -> Pounds {
-  desk.current.forecast.expected_income(terms, desk.run, :venue)
-}
+live forecast = desk.current.forecast
+
+fn expected(terms: [Term]) -> Pounds { @forecast.expected_income(terms, desk.run, :venue) }
 
 live first_guarantee = guarantee_in(haggling.start)?.amount else 0
 live expected_before = expected(haggling.start)
 live expected_now = expected(desk.deal.terms)
 
-// The slider ends where the guarantee alone is all that the venue expects. It's in whole pounds.
-live reach = min(max(@first_guarantee, @expected_before), max_amount).to_int(:up)
-live notch = if @reach > 1000 { 50 } else { 5 }
+// The slider is in whole pounds, and ends at the first notch where there's no share left to trade.
+live notch = if max(@first_guarantee, @expected_before) > 1000 { 50 } else { 5 }
+live reach = guarantee_without_share(haggling.start, desk.run, @forecast) else max_amount
+live last_notch = @reach.to_int(:up).ceil_div(@notch) * @notch
 
 pub view TradePanel() {
   <section class="panel trade" aria-label="Trade the guarantee">
@@ -68,7 +70,7 @@ view Seesaw(guarantee: Amount, scale: Scale) {
         aria-label="Guarantee against percentage"
         aria-valuetext="{pounds(guarantee)} and {percent(scale.rate)}"
         min="0"
-        max={max(@reach.ceil_div(@notch), 1) * @notch}
+        max={@last_notch}
         step={@notch}
         value={guarantee.to_int(:down)}
         on.input={haggling.offer(Pounds(value))}

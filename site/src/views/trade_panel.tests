@@ -3,7 +3,8 @@ import test_tabs { BrowserTab, css, open_tab, role }
 import ../page_helpers { deal_names, enter, open_deal, open_plan, plan_for, shares }
 import ../rules/fixtures { guarantee, percentage, recovery, small_run }
 import ../rules/forecast { Forecast }
-import ../rules/run { Cost, Run }
+import ../rules/money { Rate }
+import ../rules/run { Cost, Price, Run }
 
 with test_tabs
 
@@ -36,7 +37,7 @@ test "lowering the guarantee raises the percentage, and the venue's income holds
 
 test "sliding to both ends and back restores the deal exactly" {
   tab = open_tab("/")
-  for amount in [0, 8850, 3350, 7000] { tab.type(slider, "{amount}") }
+  for amount in [0, 7750, 3350, 7000] { tab.type(slider, "{amount}") }
   expect figures(tab) == "7,000 and 40" and tab.value("Step 1 percentage") == "30"
 }
 
@@ -236,4 +237,46 @@ test "a trade that would now be refused is out of date, and stays so when a move
   tab.type(slider, "1500")
   expect verdict_on(tab).starts_with("The guarantee can’t go down to £1,500.")
   expect verdict_on(tab).contains(out_of_date) and figures(tab) == "1,000 and 40"
+}
+
+test "the slider ends where the share reaches 0%, and a higher guarantee can be typed" {
+  tab = open_tab("/")
+  tab.type(slider, "7700")
+  expect figures(tab) != "7,700 and 0"
+  tab.type(slider, "7750")
+  expect figures(tab) == "7,750 and 0" and tab.value("Step 1 percentage") == "0"
+  enter(tab, "Guarantee to trade", "8000")
+  expect figures(tab) == "8,000 and 0" and tab.value("Step 1 percentage") == "0"
+  expect tab.attribute(css(".beam input"), "max") == "7750"
+}
+
+test "it ends on a notch, and never below the starting guarantee" {
+  // Half a house takes £5,000.
+  (amount, rate, end): (Amount, Rate, Str) = each(
+    (100, 40, "2000"),
+    (100, 40.01, "2050"),
+    (100, 10.01, "505"),
+    (3010, 40, "3050"),
+    (0, 0, "0"),
+  )
+  tab = open_deal([guarantee(amount), percentage(rate)])
+  expect tab.attribute(css(".beam input"), "max") == end
+}
+
+test "it ends at the largest guarantee, if even that needs a share" {
+  run = Run { seats: 500, prices: [Price { name: "", shows: 200, ticket: 1000 }] }
+  tab = open_plan(plan_for(run, [guarantee(0), percentage(40)]))
+  expect tab.attribute(css(".beam input"), "max") == "10000000"
+}
+
+test "the slider goes back to the traded guarantee, once a forecast has made room for it again" {
+  tab = open_tab("/")
+  tab.type(slider, "7500")
+  set_best_case(tab, 60)
+
+  // Asking for a box moves the test to Chromium, whose slider forgets a value beyond its end.
+  expect tab.bounding_box(css(".beam input")).width > 0.0
+  expect tab.value(slider) == "7050"
+  set_best_case(tab, 100)
+  expect tab.value(slider) == "7500"
 }
