@@ -7,7 +7,7 @@ import ./rules/fixtures {
 }
 import ./rules/forecast { Forecast }
 import ./rules/plan { Deal, Plan }
-import ./rules/run { Run }
+import ./rules/run { Cost, Run }
 
 pub fn offer() -> List<Clause> {
   [commission(5), guarantee(1800), recovery(technician), percentage(40)]
@@ -20,6 +20,14 @@ pub fn plan_for(run: Run, clauses: [Clause]) -> Plan {
   Plan(run, Forecast { worst: 50, likeliest: 50, best: 50 }, [
     Deal { id: 0, name: "Offer", terms: numbered(clauses) },
     Deal { id: 1, name: "Halves", terms: numbered([percentage(50)]) },
+  ])
+}
+
+// The company recovers its one cost of £2,600, and then there's a £2,000 guarantee.
+pub fn recovery_before_guarantee() -> Plan {
+  run = Run { ..small_run(), costs: [Cost { id: 0, name: "Digs", side: :company, amount: 2600 }] }
+  Plan(run, Forecast { worst: 50, likeliest: 50, best: 50 }, [
+    Deal { id: 0, name: "Offer", terms: numbered([recovery(0), guarantee(2000)]) },
   ])
 }
 

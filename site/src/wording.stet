@@ -1,5 +1,5 @@
 // How the page names a term, and explains what it paid.
-import ./numbers { percent, pounds, ticket_count }
+import ./numbers { exact, percent, pounds, ticket_count }
 import ./rules/deal { Charge, Clause, Guarantee, Recovery }
 import ./rules/ledger { Ledger }
 import ./rules/run { Run, Sales }
@@ -65,4 +65,16 @@ fn explain_percentage(scale: Scale, opening: Ledger) -> Text {
   if opening.rent == 0 { return working }
   if share <= opening.rent { return "{working}, which the guarantee has already covered" }
   "{working}, less the {pounds(opening.rent)} guarantee"
+}
+
+// A shortfall is set against what the company has recovered, so by itself it isn't what's owed.
+pub fn explain_shortfall(closing: Ledger) -> Text {
+  if closing.pot >= 0 or closing.company_costs == 0 { return "" }
+  outcome = if closing.debt() > 0 {
+    "owes {exact(closing.debt())}"
+  } else {
+    "is left with {exact(closing.company())}"
+  }
+
+  "After the {exact(closing.company_costs)} that it recovered, the company {outcome}"
 }

@@ -1,5 +1,5 @@
-import test_tabs { css, open_tab }
-import ../page_helpers { enter, offer, open_deal, shares }
+import test_tabs { BrowserTab, css, open_tab }
+import ../page_helpers { enter, offer, open_deal, open_plan, recovery_before_guarantee, shares }
 import ../rules/fixtures { guarantee, posters, recovery }
 
 with test_tabs
@@ -63,4 +63,29 @@ test "an audience that's typed as 60% isn't settled as 60 tickets" {
   tab = open_deal(offer())
   enter(tab, "Tickets sold", "60%")
   expect tab.value("Audience") == "500"
+}
+
+fn last_row(tab: BrowserTab) -> Text {
+  tab.texts(css(".statement tbody tr")).last() else panic("a settlement has rows")
+}
+
+test "a shortfall's row says what it leaves a company that has recovered something" {
+  (tickets, recovered, outcome, shortfall) = each(
+    (300, "£2,600.00", "is left with £1,000.00", "−£1,600.00"),
+    (200, "£2,000.00", "is left with £0.00", "−£2,000.00"),
+    (100, "£1,000.00", "owes £1,000.00", "−£2,000.00"),
+  )
+  tab = open_plan(recovery_before_guarantee())
+  tab.type("Audience", "{tickets}")
+  expect last_row(tab)
+    == "Shortfall, charged to the company "
+      + "After the {recovered} that it recovered, the company {outcome} Company {shortfall} £0.00"
+}
+
+test "it says no more if nothing was recovered, or nothing is short" {
+  tab = open_plan(recovery_before_guarantee())
+  tab.type("Audience", "0")
+  expect last_row(tab) == "Shortfall, charged to the company Company −£2,000.00 £0.00"
+  tab.type("Audience", "460")
+  expect last_row(tab) == "The rest, to the company Company £0.00 £0.00"
 }

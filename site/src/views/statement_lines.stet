@@ -4,11 +4,11 @@ import extra/data_table
 import ../desk
 import ../numbers { exact }
 import ../rules/deal { max_terms }
-import ../rules/ledger { Account }
+import ../rules/ledger { Account, Ledger }
 import ../rules/money { Pounds }
 import ../rules/run { Run }
 import ../rules/settlement { Settlement }
-import ../wording { explain, title_of }
+import ../wording { explain, explain_shortfall, title_of }
 
 table Payee | label: Str {
   fees      | "Outside"
@@ -46,7 +46,7 @@ fn entries(settlement: Settlement, run: Run) -> List<Entry> {
     })
   }
 
-  rows.push(closing_entry(settlement.closing.pot))
+  rows.push(closing_entry(settlement.closing))
   rows
 }
 
@@ -62,9 +62,10 @@ fn opening_entry(settlement: Settlement, run: Run) -> Entry {
   }
 }
 
-fn closing_entry(pot: Pounds) -> Entry {
+fn closing_entry(closing: Ledger) -> Entry {
+  pot = closing.pot
   item = if pot < 0 { "Shortfall, charged to the company" } else { "The rest, to the company" }
-  Entry { id: "closing", item, payee: :company, amount: pot, left: 0 }
+  Entry { id: "closing", item, working: explain_shortfall(closing), payee: :company, amount: pot, left: 0 }
 }
 
 // A page has room for every term, and the opening and closing rows.
