@@ -1,5 +1,5 @@
 import test_tabs { BrowserTab, css }
-import ../page_helpers { offer, open_deal, open_plan, small_plan }
+import ../page_helpers { offer, open_deal, open_plan, recovery_before_guarantee, small_plan }
 import ../rules/fixtures { guarantee }
 import ../rules/forecast { Forecast }
 
@@ -69,4 +69,12 @@ test "the forecast's hill peaks at the likeliest audience, where the cursor star
 
 test "a debt that a sellout can't clear covers the whole chart" {
   expect open_deal([guarantee(10_250)]).attribute(css(".debt-zone"), "style") == "width: 100%;"
+}
+
+test "the cursor's label is clear of the caption, on a line that runs along the chart's top" {
+  tab = open_plan(recovery_before_guarantee())
+  tab.type("Audience", "300")
+  expect landmarks(tab, ".chart-venue .chosen") == ["0.00,0.00", "50.00,0.00", "100.00,0.00"]
+  caption = tab.bounding_box(css(".chart-venue figcaption"))
+  expect not tab.bounding_box(css(".chart-venue .cursor b")).overlaps(caption)
 }
