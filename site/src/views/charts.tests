@@ -1,7 +1,8 @@
 import test_tabs { BrowserTab, css }
 import ../page_helpers { offer, open_deal, open_plan, recovery_before_guarantee, small_plan }
-import ../rules/fixtures { guarantee }
+import ../rules/fixtures { guarantee, numbered, small_run }
 import ../rules/forecast { Forecast }
+import ../rules/plan { Plan }
 
 with test_tabs
 
@@ -77,4 +78,25 @@ test "the cursor's label is clear of the caption, on a line that runs along the 
   expect landmarks(tab, ".chart-venue .chosen") == ["0.00,0.00", "50.00,0.00", "100.00,0.00"]
   caption = tab.bounding_box(css(".chart-venue figcaption"))
   expect not tab.bounding_box(css(".chart-venue .cursor b")).overlaps(caption)
+}
+
+// Its second deal stretches the chart, which puts the first one's debt, on two lines, near the top.
+fn debt_near_the_top() -> Plan {
+  Plan(Run { ..small_run(), costs: [] }, Forecast { worst: 50, likeliest: 50, best: 50 }, [
+    Deal { id: 0, name: "Dear", terms: numbered([guarantee(10_001)]) },
+    Deal { id: 1, name: "Ruinous", terms: numbered([guarantee(69_000)]) },
+  ])
+}
+
+test "at every audience, on a phone or a desktop, each label stays below its chart's caption" {
+  set_time_limit(2m)
+  tab = open_plan(each(debt_near_the_top(), small_plan(offer()), recovery_before_guarantee()))
+  tab.resize(each(340, 1400), 700)
+  for tickets in 0..=1000 by 100 {
+    tab.type("Audience", "{tickets}")
+    labels = tab.bounding_boxes(css(".cursor b"))
+    for at, caption in tab.bounding_boxes(css("figcaption")) {
+      expect labels[at].y >= caption.y + caption.height
+    }
+  }
 }
