@@ -44,6 +44,7 @@ polygon { fill: var(--hill) }
 }
 
 .dot small { display: block; font-size: 0.7rem; color: inherit }
+.below b { inset-block: 0.9rem auto }
 .flipped b { inset: 0.9rem auto auto 0.8rem }
 
 .legend { display: flex; flex-wrap: wrap; gap: 0.2rem 1rem }

@@ -157,6 +157,10 @@ view BreakEvenDot(side: Side, heights: Axis) {
   }
 }
 
+// The most of a chart's height that the cursor's label takes. Any nearer the top, it goes below its
+// dot, to keep clear of the caption.
+const label_height = 20.0
+
 view Cursor(side: Side, heights: Axis) {
   amount = profit(desk.deal.terms, desk.run, side, desk.sales)
   owed = if side == :company {
@@ -168,6 +172,7 @@ view Cursor(side: Side, heights: Axis) {
   <div
     class="cursor"
     class.flipped={across(desk.audience) < 30.0}
+    class.below={heights.depth_of(amount) < label_height}
     style.left="{across(desk.audience)}%"
   >
     <div class="dot" class.debt={owed > 0} style.top="{heights.depth_of(amount)}%">
