@@ -1,5 +1,5 @@
 /* The header keeps its height as its buttons appear, so the slider stays under the pointer. */
-.panel.trade { gap: 0.4rem }
+.panel.trade { gap: 0.4rem; container-type: inline-size }
 header { min-height: 2rem }
 
 .seesaw { display: grid; grid-template-columns: 7.5rem minmax(0, 1fr) 11rem; align-items: start; gap: 0.5rem 1.25rem }
@@ -14,8 +14,10 @@ strong { display: block; font: 700 1.9rem/1.1 var(--font-heading); color: var(--
   .seesaw { grid-template-columns: 7.5rem 1fr }
   .beam { grid-area: 1 / 1 / 2 / 3; padding: 0 }
   .share { text-align: right }
+}
 
-  /* There's no room beside the heading, so the buttons appear at the bottom. */
+/* There's no room beside the heading, so the buttons appear at the bottom. */
+@container (width < 40rem) {
   .panel > header { display: contents }
   header .row { order: 1 }
 }

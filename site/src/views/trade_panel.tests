@@ -280,3 +280,14 @@ test "the slider goes back to the traded guarantee, once a forecast has made roo
   set_best_case(tab, 100)
   expect tab.value(slider) == "7500"
 }
+
+test "the slider stays under the pointer as the buttons appear" {
+  set_time_limit(2m)
+  tab = open_tab("/")
+
+  // These are about the narrowest of each layout, with the buttons below and beside the heading.
+  tab.resize(each(340, 640, 712, 1056, 1140), 1200)
+  before = tab.bounding_box(css(".beam input")).y - tab.bounding_box(css(".trade")).y
+  tab.type(slider, "3000")
+  expect tab.bounding_box(css(".beam input")).y - tab.bounding_box(css(".trade")).y == before
+}
