@@ -25,7 +25,7 @@
 .deal-4 { --tone: light-dark(#3b3f4a, #d3d6de) }
 .deal-5 { --tone: light-dark(#748700, #bfd34a) }
 
-body { background: var(--paper) }
+body { min-height: 100dvh; background: var(--paper) }
 .app { --gutter: max(1rem, (100% - 90rem) / 2); font-variant-numeric: lining-nums }
 main { padding: 0 var(--gutter) 3rem }
 
@@ -147,7 +147,7 @@ input[type="range"] { width: 100% }
 .comparison [aria-current="true"] { font-weight: 700 }
 
 @media print {
-  body { background: none; print-color-adjust: exact }
+  body { min-height: 0; background: none; print-color-adjust: exact }
   .masthead .row, .deal-bar, .panel.editor, .panel.trade { display: none }
   main { padding-block: 1rem 0 }
   .panel { break-inside: avoid }
