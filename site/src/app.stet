@@ -13,9 +13,11 @@ import ./views/deal_bar { DealBar }
 import ./views/editor { Editor }
 import ./views/headlines { Headlines }
 import ./views/masthead { Masthead }
-import ./views/sharing { LinkOpener }
+import ./views/sharing { BrowserCopier, Copier, LinkOpener }
 import ./views/statement { Statement }
 import ./views/trade_panel { TradePanel }
+
+with Copier = BrowserCopier {}
 
 type Shortcut = undo | redo
 

@@ -8,6 +8,19 @@ import ../desk
 import ../link { link_to, marker, plan_in }
 import ../rules/plan { Plan }
 
+// The clipboard is behind a port of our own, since a test can't make the browser's refuse a copy.
+pub port Copier {
+  write(text: Str) within forever -> copied | refused
+}
+
+pub data BrowserCopier {}
+
+pub BrowserCopier is Copier {
+  fn write(self, text: Str) -> Copier.write {
+    if await Clipboard.write(text) { :copied } else { :refused }
+  }
+}
+
 pub view ShareButton() {
   // The link is shown if the browser won't copy it.
   var uncopied: Text? = none
@@ -16,7 +29,7 @@ pub view ShareButton() {
     skip if running
 
     address = link_to(desk.current, browser.window.location.href)
-    if await Clipboard.write(address) {
+    if await Copier.write(address) is :copied {
       toasts.show("Link copied. It shows every deal, and both sides’ costs.", kind: :success)
     } else {
       @uncopied = address

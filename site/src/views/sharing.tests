@@ -1,7 +1,8 @@
 import codec
 import json
 import test_tabs { css, open_tab }
-import ../page_helpers { deal_names, enter, offer, open_deal, shares, small_plan }
+import ../page_helpers { deal_names, enter, offer, open_deal, saved_plan, shares, small_plan }
+import ../sample { sample_plan }
 
 with test_tabs
 
@@ -15,6 +16,29 @@ test "the other side sees the same deals, and keeps its changes after a reload" 
   enter(theirs, "First percentage", "35")
   theirs.reload()
   expect theirs.value("First percentage") == "35" and not theirs.is_visible("Keep mine")
+}
+
+data RefusingCopier {}
+
+RefusingCopier is Copier {
+  fn write(self, _text: Str) -> Copier.write { :refused }
+}
+
+test "if the browser won't copy a link, a box shows one that opens this plan"
+    with Copier = RefusingCopier {} {
+  mine = open_tab("/")
+  mine.click("Copy link")
+  expect mine.copied() is none and not mine.has_text(css("body"), "Link copied")
+  shown = mine.value(css("dialog input"))
+  expect shown.starts_with("http")
+  mine.click("Done")
+  expect mine.count(css("dialog input")) == 0
+
+  // The other side has work of its own, so that it can't get the sample just by visiting.
+  theirs = open_deal(offer())
+  theirs.visit("/#{shown.cut('#').1 else ""}")
+  theirs.click("Open them")
+  expect saved_plan(theirs) == sample_plan
 }
 
 test "a link asks before it replaces someone's work" {
