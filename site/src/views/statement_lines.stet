@@ -65,7 +65,14 @@ fn opening_entry(settlement: Settlement, run: Run) -> Entry {
 fn closing_entry(closing: Ledger) -> Entry {
   pot = closing.pot
   item = if pot < 0 { "Shortfall, charged to the company" } else { "The rest, to the company" }
-  Entry { id: "closing", item, working: explain_shortfall(closing), payee: :company, amount: pot, left: 0 }
+  Entry {
+    id: "closing",
+    item,
+    working: explain_shortfall(closing),
+    payee: :company,
+    amount: pot,
+    left: 0,
+  }
 }
 
 // A page has room for every term, and the opening and closing rows.
