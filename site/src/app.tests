@@ -1,4 +1,5 @@
 import codec
+import json
 import test_tabs { css, open_blank_tab, open_tab, role }
 import ./page_helpers { deal_names, enter, offer, saved_plan, shares, small_plan }
 
@@ -40,6 +41,23 @@ test "a saved plan that can't be read is reported" {
   tab.store(:local, "plan", `{"run": 1}`)
   tab.reload()
   expect tab.is_visible("What this browser had saved couldn’t be read, so this is the sample.")
+}
+
+test "so is one whose trade has no deal, or began from a recovery of no cost" {
+  (trades, is_sound) = each(
+    (`[[0,[{"id":0,"clause":{"recovery":{"cost":1}}}]]]`, true),
+    (`[[0,[{"id":0,"clause":{"recovery":{"cost":9}}}]]]`, false),
+    (`[[2,[]]]`, false),
+  )
+  tab = open_blank_tab()
+  tab.store(
+    :local,
+    "plan",
+    json.encode(small_plan(offer())).replace(`"trades":[]`, `"trades":` + trades),
+  )
+  tab.visit("/")
+  expect tab.is_visible("Put it back") == is_sound
+  expect tab.has_text(css("main"), "couldn’t be read") != is_sound
 }
 
 // `small_plan(offer())`, as it was written before trades were saved.

@@ -123,14 +123,36 @@ pub fn Plan.remove_cost(edit self, id: Id) {
     @deals[i].terms == deal.terms.filter(term => not term.recovers(id))
   }
 
+  // The same goes for the terms that a trade would be put back to.
+  claim every i, deal in old @deals {
+    @starting_terms(@deals[i])
+      == (old self).starting_terms(deal).filter(term => not term.recovers(id))
+  }
+
   costs = @run.costs.filter(cost => cost.id != id)
   @deals = @deals.map(deal => deal.recovering_only(costs))
-  for _, edit terms in @trades { terms.retain(term => not term.recovers(id)) }
+  @trades =
+    Map.of(@trades.keys(), deal => (deal, @trades[deal].filter(term => not term.recovers(id))))
   @run.costs = costs
 }
 
 // A change to a deal's terms ends its trade. Here and in `add_deal`, stray recoveries are left out.
 pub fn Plan.replace_deal(edit self, edited: Deal) {
+  spec kept = edited.terms.filter(term => fits(term, (old @run).costs))
+  claim @run == old @run and @forecast == old @forecast and @deals.size == old @deals.size
+  claim every i, was in old @deals {
+    if was.id == edited.id {
+      loses_only_strays(edited, @deals[i], @run.costs)
+    } else {
+      @deals[i] == was
+    }
+  }
+
+  claim every was in old @deals {
+    @trades.get(was.id)
+      == if was.id == edited.id and was.terms != kept { none } else { (old @trades).get(was.id) }
+  }
+
   new_deal = edited.recovering_only(@run.costs)
   if @deal(edited.id)?.terms != new_deal.terms { @end_trade(edited.id) }
   @deals = @deals.map(deal => if deal.id == new_deal.id { new_deal } else { deal })
@@ -198,6 +220,17 @@ pub fn Plan.starting_terms(self, deal: Deal) -> Terms { @trades.get(deal.id) els
 pub fn Plan.trade(edit self, deal: Deal, guarantee: Amount) -> Bool {
   require @deals.has(deal)
 
+  // The move is the trade from the starting terms, on today's figures, and no other deal moves.
+  spec fair = traded((old self).starting_terms(deal), guarantee, old @run, old @forecast)
+  claim result == (fair is not none) and (result or identical(self, old self))
+  claim @deals.size == old @deals.size
+  claim every i, was in old @deals {
+    if result and was.id == deal.id { @deals[i].terms == fair } else { @deals[i] == was }
+  }
+
+  // However often the slider moves, no deal loses the terms that it began from.
+  claim every i, was in old @deals { @starting_terms(@deals[i]) == (old self).starting_terms(was) }
+
   start = @starting_terms(deal)
   terms = traded(start, guarantee, @run, @forecast) else return false
   @replace_deal(Deal { ..deal, terms })
@@ -214,6 +247,15 @@ pub fn Plan.is_out_of_date(self, deal: Deal) -> Bool {
 
 pub fn Plan.put_back(edit self, deal: Deal) {
   require @deals.has(deal)
+
+  // The deal has exactly its starting terms again. The other deals and their trades are untouched.
+  claim @deals.size == old @deals.size
+  claim every i, was in old @deals {
+    @deals[i]
+      == if was.id == deal.id { Deal { ..was, terms: (old self).starting_terms(was) } } else { was }
+  }
+
+  claim every i, was in old @deals { @starting_terms(@deals[i]) == (old self).starting_terms(was) }
 
   @replace_deal(Deal { ..deal, terms: @starting_terms(deal) })
 }
