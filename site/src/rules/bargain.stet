@@ -65,6 +65,11 @@ pub spec fn Offer.is_hopeless(self) -> Bool {
   @is_lower() and every shift in 0..=10_000 { not @holds_at(shift) }
 }
 
+// With this guarantee in its place, the venue's expected income would hold on a share of 0%.
+pub spec fn Offer.needs_no_share_at(self, guarantee: Amount) -> Bool {
+  Offer { ..self, guarantee }.holds_at(-10_000)
+}
+
 // What either side would check before it signed, said without `moved`. The guarantee is the one
 // that was offered, the steps keep their thresholds, and no rate moves the wrong way.
 pub spec fn Offer.allows(self, before: Clause, after: Clause) -> Bool {

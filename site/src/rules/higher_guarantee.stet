@@ -1,15 +1,32 @@
 // Lemmas that lead to one fact: at the same rates, a higher guarantee never pays the venue less.
-// None of this is run. It's why only a lower guarantee is ever refused.
+// None of this is run. It's why only a lower guarantee is ever refused, and why the slider's end
+// can be found by bisection.
 import ./bargain { Offer, moved, moved_clause }
 import ./contract { Books, after_term, in_order }
 import ./deal { Clause, Term, Terms }
 import ./expectation { paid_at, weighted_pay_below }
+import ./money { Amount }
 import ./run { Cost, Sales }
 
 pub proof fn only_a_lower_guarantee_costs(offer: Offer) {
   claim offer.is_lower() or offer.holds_at(0)
 
   if not offer.is_lower() { cases_pay_no_less(offer, offer.forecast.best + 1) }
+}
+
+// If 0% is enough at this guarantee, it is at any higher one. If not, it isn't at any lower one.
+pub proof fn no_share_stays_enough(offer: Offer, known: Amount) {
+  claim every other: Amount {
+    offer.needs_no_share_at(max(known, other)) or not offer.needs_no_share_at(min(known, other))
+  }
+
+  prove every other: Amount {
+    offer.needs_no_share_at(max(known, other)) or not offer.needs_no_share_at(min(known, other))
+  } by {
+    terms = moved(offer.terms, min(known, other), -10_000)
+    only_a_lower_guarantee_costs(Offer { ..offer, terms, guarantee: max(known, other) })
+    prove moved(terms, max(known, other), 0) == moved(offer.terms, max(known, other), -10_000)
+  }
 }
 
 proof fn cases_pay_no_less(offer: Offer, end: Int) {

@@ -4,7 +4,7 @@ import ./ceiling { income_ceiling }
 import ./deal { Clause, Guarantee, Term, Terms, guarantee_in }
 import ./expectation { expected_pence }
 import ./forecast { Forecast }
-import ./higher_guarantee { only_a_lower_guarantee_costs }
+import ./higher_guarantee { no_share_stays_enough, only_a_lower_guarantee_costs }
 import ./higher_rates { ceiling_covers, ceiling_pence }
 import ./money { Amount, Percentage, Pounds, Rate, max_amount, whole_rate }
 import ./run { Run }
@@ -96,10 +96,25 @@ pub fn traded(terms: Terms, guarantee: Amount, run: Run, forecast: Forecast) -> 
 // The least guarantee, from the deal's own upwards, at which a share of 0% is enough. It's none if
 // that's more than can be entered. Bisection will do, since a higher guarantee never pays less.
 pub fn guarantee_without_share(terms: Terms, run: Run, forecast: Forecast) -> Amount? {
+  spec own = guarantee_in(terms)?.amount else 0
+  spec offer = Offer { terms, guarantee: own, costs: run.costs, house: run.sellout(), forecast }
+  claim if result is some(least) { least >= own }
+  claim every amount: Amount {
+    amount < own or offer.needs_no_share_at(amount) == (result is some(least) and amount >= least)
+  }
+
   target = forecast.expected_income(terms, run, :venue)
   var low = (guarantee_in(terms)?.amount else 0).units, high = max_amount.units + 1
   while low < high {
+    invariant own.units <= low <= high <= max_amount.units + 1
+    invariant every amount: Amount {
+      if own.units <= amount.units < low { not offer.needs_no_share_at(amount) }
+    }
+
+    invariant every amount: Amount { amount.units < high or offer.needs_no_share_at(amount) }
+
     middle = (low + high) / 2
+    proof no_share_stays_enough(offer, Pounds.units(middle))
     without_share = adjusted(terms, Pounds.units(middle), -whole_rate)
     if forecast.expected_income(without_share, run, :venue) >= target {
       high = middle
