@@ -13,7 +13,7 @@ It opens on a made-up sample. Change that, or choose **Start over**.
 
 1. Enter seats, prices and discounts under **House**, each side's bills under **Costs**, and how full you expect the run to be under **Forecast**.
 2. Stack the deal under **Terms**, and drag them into the order that the contract has.
-3. Slide **Trade the guarantee for a share**. The percentage moves so that the venue's expected income holds, and you can save the result as a new deal. A guarantee that's typed under Terms changes by itself.
+3. Slide **Trade the guarantee for a share**. The percentage moves so that the venue's expected income holds, and you can put it back, keep it, or save it as a new deal. A guarantee that's typed under Terms changes by itself.
 4. Compare up to six deals on the charts, and press any point for its settlement.
 
 Changes are saved in the browser as you go, and a typed figure when you press Enter or leave its field. The last 200 can be undone, until you reload or make a change in another tab. A tab that has missed another's save catches up, and asks you to make your change again. **Copy link** puts the whole plan in a link, with both sides' costs.
@@ -24,11 +24,12 @@ Changes are saved in the browser as you go, and a typed figure when you press En
 - It lasts until **Put it back**, **Keep it**, **Save as a new deal**, or an edit to that deal's terms by hand. Deleting the deal, starting over or opening a link also ends it, and Undo brings it back. Sliding back to the starting guarantee restores the starting terms, which leaves nothing to put back or keep.
 - A change to the run or the forecast doesn't move the traded rates. If the same trade made now would give other rates, or be refused, the panel says that it's out of date, and gives the venue's expected income under both sets of terms. The next move works from the starting terms, on the current figures.
 - A link, or a copy of a deal, has the terms as they stand, without the starting terms.
-- The slider ends at the first notch, at or above the starting guarantee, where a share of 0% is enough. A higher guarantee can be typed.
+- The slider ends at the first notch, at or above the starting guarantee, where a share of 0% is enough. A higher guarantee can be typed. If even £10,000,000 would need a share, it ends there.
 
 ## Limits
 
 - **Figures are worked out for runs of up to 100,000 tickets,** which is seats times shows. A larger run still opens, and can be edited, saved and sent. A sentence takes the place of its figures, and the editor gives only the totals of what was entered: the sellout and each side's costs.
+- **The slowest plan that we could find within that limit takes about 35 seconds** to open, and the page is frozen meanwhile. Most of that work is done again after each change. It has 100,000 tickets at £1,000, and six deals of 80 terms, each with a fee of £999.99 a ticket and 60 recoveries. That keeps both sides so near their turning points that every audience has to be tried. A 100% fee by itself on 100,000 tickets takes about a quarter of a second. Those times are for the built site, in Chromium on a four-core Xeon.
 - **Opening a link replaces the plan,** after asking. Undo is the only way back.
 - **A debt has one threshold,** and all that's below it is hatched. So an odd deal, such as a fee below a recovery, can be marked "In debt" at small audiences where it owes nothing. That never hides a debt, and the settlement is exact.
 
@@ -64,6 +65,10 @@ These hold for every call that returns, and stop at the figures that are handed 
 - **A trade gives the guarantee that was asked for, and moves every rate by the same shift,** until it reaches 0% or 100%. The steps' thresholds, the fees, the recoveries and the order stay as they were. Rates rise only for a lower guarantee, and fall only for a higher one.
 - **A trade never lowers the venue's expected income,** and every lower shift would, as far down as the rates may go.
 - **A trade is refused just when** the guarantee goes down and no upward shift would make up for it.
+- **Each move is traded from the starting terms,** on the current run and forecast. It changes no other deal, and no deal's starting terms. A move that's refused changes nothing.
+- **Putting a trade back gives exactly its starting terms,** and leaves the other deals and their starting terms alone. Removing a cost takes its recovery out of those terms, and nothing else. That the other edits to the run and the forecast leave them alone is only tested.
+- **An edit to a deal ends its trade just when it changes the terms,** and ends no other. No trade outlives its deal, or recovers a cost that has gone.
+- **The guarantee that needs no share is exact.** From there up a share of 0% holds the venue's expected income, and from the starting guarantee to just below there it doesn't. Rounding that up to the slider's last notch is only tested.
 
 ## What's checked as it runs
 
@@ -71,17 +76,20 @@ These are checked whenever a plan is changed or loaded. A link that fails one is
 
 - A deal has at most one guarantee, one percentage, and one recovery of each cost.
 - Ids aren't repeated, steps rise, the forecast's cases are in order, discounts cover no more than all the tickets, and each figure is in its range.
-- On loading, that every recovery names a cost.
+- On loading, that every recovery names a cost, in a trade's starting terms too, and that every trade has its deal.
+
+Each search for a turning point also checks that its run is within the limit, and would panic sooner than try a larger one.
 
 ## What's only tested
 
 - The settlement as it's drawn: its rows' order, payees, amounts and running balance, that they add up payee by payee to the totals, and the amount in the notice of a debt. site/src/audit.tests reads those back on generated plans, on shuffled deals that have every kind of term, after random use, and after each edit in sessions of twenty.
 - That the stubs and the table show the right turning points. site/src/turning_points.tests goes to each one and reads its settlement.
-- That the other edits do what was asked, such as moving a term, and that the slider trades from the terms that it began with.
+- That the other edits do what was asked, such as moving a term.
+- That a trade outlasts reloads and changes to the run, the forecast and other deals, in two tabs, and that each thing that should end it does. site/src/haggling.tests tries those. So too that a link leaves it out, and when it's called out of date.
+- That a run over the limit shows just its sentence, and that plans and links from earlier versions open with nothing lost.
 - That settling, forecasting and trading don't overflow on the largest run that can be entered.
 - The rest of the page: its charts, headlines and table, the profits in them, its fields, saving, undo and links. It has only been tried in Chromium.
-
-Printing, and the box that shows a link when the browser won't copy it, have only been tried by hand.
+- A settlement under the print styles, though not how it falls on sheets of paper, and the box that shows a link when the browser won't copy it. A stand-in for the clipboard makes that refusal.
 
 ## Stet's parts
 
