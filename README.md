@@ -29,7 +29,7 @@ Changes are saved in the browser as you go, and a typed figure when you press En
 ## Limits
 
 - **Figures are worked out for runs of up to 100,000 tickets,** which is seats times shows. A larger run still opens, and can be edited, saved and sent. A sentence takes the place of its figures, and the editor gives only the totals of what was entered: the sellout and each side's costs.
-- **The slowest plan that we could find within that limit takes about 35 seconds** to open, and the page is frozen meanwhile. Most of that work is done again after each change. It has 100,000 tickets at £1,000, and six deals of 80 terms, each with a fee of £999.99 a ticket and 60 recoveries. That keeps both sides so near their turning points that every audience has to be tried. A 100% fee by itself on 100,000 tickets takes about a quarter of a second. Those times are for the built site, in Chromium on a four-core Xeon.
+- **The slowest plan that we could find within that limit takes about 35 seconds** to open, and the page is frozen meanwhile. Most of that work is done again after each change. It has 100,000 tickets at £1,000, and six deals of 80 terms, each with a fee of £999.99 a ticket and 60 recoveries. That keeps both sides so near their turning points that every audience has to be tried. A 100% fee by itself on 100,000 tickets takes under half a second. Those times are for the built site, in Chromium on a four-core Xeon.
 - **Opening a link replaces the plan,** after asking. Undo is the only way back.
 - **A debt has one threshold,** and all that's below it is hatched. So an odd deal, such as a fee below a recovery, can be marked "In debt" at small audiences where it owes nothing. That never hides a debt, and the settlement is exact.
 
