@@ -14,9 +14,10 @@ It opens on a made-up sample. Change that, or choose **Start over**.
 1. Enter seats, prices and discounts under **House**, each side's bills under **Costs**, and how full you expect the run to be under **Forecast**.
 2. Stack the deal under **Terms**, and drag them into the order that the contract has.
 3. Slide **Trade the guarantee for a share**. The percentage moves so that the venue's expected income holds, and you can put it back, keep it, or save it as a new deal. A guarantee that's typed under Terms changes by itself.
-4. Compare up to six deals on the charts, and press any point for its settlement.
+4. Watch each side's risk under the slider. Enter what each can live with under **Red lines**, and the slider marks the guarantees that suit both.
+5. Compare up to six deals on the charts, and press any point for its settlement.
 
-Changes are saved in the browser as you go, and a typed figure when you press Enter or leave its field. The last 200 can be undone, until you reload or make a change in another tab. A tab that has missed another's save catches up, and asks you to make your change again. **Copy link** puts the whole plan in a link, with both sides' costs.
+Changes are saved in the browser as you go, and a typed figure when you press Enter or leave its field. The last 200 can be undone, until you reload or make a change in another tab. A tab that has missed another's save catches up, and asks you to make your change again. **Copy link** puts the plan in a link, with both sides' costs and without your red lines.
 
 ## A trade
 
@@ -26,11 +27,29 @@ Changes are saved in the browser as you go, and a typed figure when you press En
 - A link, or a copy of a deal, has the terms as they stand, without the starting terms.
 - The slider ends at the first notch, at or above the starting guarantee, where a share of 0% is enough. A higher guarantee can be typed. If even £10,000,000 would need a share, it ends there.
 
+## Risk and red lines
+
+- A side's **chance of a loss** is that it's paid less than its own costs, rounded up to a whole percent. Breaking even exactly isn't a loss. Its **worst result** is its lowest profit, to the penny. Both use only the forecast's whole percentages, so an audience between two of them may do worse.
+- They're under the slider, beside those of the starting terms while a trade lasts, and in the comparison for every deal.
+- Each side can have two red lines: the most that it can afford to lose (£0 to £10,000,000), and the highest chance of a loss that it accepts (a whole 0% to 100%). They start blank, and emptying a field clears one. They apply to every deal, and are saved and undone like any edit, on a run of any size.
+- Being exactly on a line doesn't cross it. With any set, the comparison says which lines each deal crosses, or that it crosses none.
+- **They're private.** No link carries them, and nothing that's printed shows or depends on them. Opening a link keeps yours, so it doesn't ask first if they're all that you've entered. Starting over asks, and clears them.
+
+## Room for a deal
+
+- With any red line set, each of the slider's notches is traded as a move would be, from the starting terms on the current figures. It **suits** if that trade isn't refused and crosses no line. What suits is marked on the slider, and each unbroken stretch is listed.
+- If nothing suits, the page gives the stretches that suit each side's own lines. A side that has none is suited by any trade that isn't refused.
+- If the deal as it stands crosses a line, a button goes to the nearest guarantee that was tried and suits, or the lower of two as near. That's an ordinary move, so Undo takes it back together with any moves that came just before it.
+- A slider of more than 200 steps is tried at every second notch from £0, or third, or the least stride that leaves at most 200 steps, and at its last notch. A shorter step to that notch counts as one of the 200. The page says what step it used.
+- **Nothing is promised between the guarantees that were tried,** even inside a stretch, or beyond the slider's end. The risk and the crossed lines that are shown for the deal as it stands are always its own.
+- The search runs in the background, and starts again when the starting terms, the run or the forecast change. Until it ends, the page says that it's looking, and has no marks, stretches or button.
+- A deal that can't be traded has its risk and its crossed lines, but no stretches.
+
 ## Limits
 
 - **Figures are worked out for runs of up to 100,000 tickets,** which is seats times shows. A larger run still opens, and can be edited, saved and sent. A sentence takes the place of its figures, and the editor gives only the totals of what was entered: the sellout and each side's costs.
 - **The slowest plan that we could find within that limit takes about 35 seconds** to open, and the page is frozen meanwhile. Most of that work is done again after each change. It has 100,000 tickets at £1,000, and six deals of 80 terms, each with a fee of £999.99 a ticket and 60 recoveries. That keeps both sides so near their turning points that every audience has to be tried. A 100% fee by itself on 100,000 tickets takes under half a second. Those times are for the built site, in Chromium on a four-core Xeon.
-- **Opening a link replaces the plan,** after asking. Undo is the only way back.
+- **Opening a link replaces the plan,** apart from your red lines, after asking. Undo is the only way back.
 - **A debt has one threshold,** and all that's below it is hatched. So an odd deal, such as a fee below a recovery, can be marked "In debt" at small audiences where it owes nothing. That never hides a debt, and the settlement is exact.
 
 ## How it reads a deal
