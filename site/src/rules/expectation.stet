@@ -3,7 +3,7 @@
 import ./contract { paid }
 import ./deal { Term }
 import ./forecast { Forecast }
-import ./run { Cost, Fullness, Sellout, Side }
+import ./run { Cost, Fullness, Run, Sellout, Side }
 
 pub spec fn paid_at(
   terms: [Term],
@@ -79,6 +79,24 @@ pub spec fn debt_odds_below(
   owes = paid_at(terms, costs, house, :company, end - 1) < 0
   debt_odds_below(forecast, end - 1, terms, costs, house)
     + if owes { forecast.odds(end - 1) } else { 0 }
+}
+
+// What a side is paid in one case, less its own costs.
+pub spec fn profit_at(terms: [Term], run: Run, side: Side, full: Fullness) -> Int {
+  paid_at(terms, run.costs, run.sellout(), side, full) - run.costs_of(side).units
+}
+
+// The odds of just those cases in which a side is paid less than its own costs.
+pub spec fn loss_odds_below(forecast: Forecast, end: Int, terms: [Term], run: Run, side: Side) -> Int {
+  require end <= forecast.best + 1
+  claim 0 <= result <= odds_below(forecast, end)
+  claim (result == 0) == every fullness in forecast.worst..end {
+    profit_at(terms, run, side, fullness) >= 0
+  }
+
+  if end <= forecast.worst { return 0 }
+  loses = profit_at(terms, run, side, end - 1) < 0
+  loss_odds_below(forecast, end - 1, terms, run, side) + if loses { forecast.odds(end - 1) } else { 0 }
 }
 
 // Nobody is told to expect more than any case would pay them, or less.

@@ -48,7 +48,7 @@ pub proof fn Forecast.odds_are_straight(self, fullness: Fullness) {
   }
 }
 
-fn Forecast.total_odds(self) -> Int {
+pub fn Forecast.total_odds(self) -> Int {
   claim result == odds_below(self, @best + 1) and result > 0
 
   var total = 0
