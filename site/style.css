@@ -141,10 +141,12 @@ input[type="range"] { width: 100% }
 .deal-heading input { font-weight: 600 }
 
 .panel tr { --row-background: var(--card) }
-.comparison th, .comparison th button { white-space: normal; text-align: right; line-height: 1.25 }
+.comparison th, .comparison th button { height: auto; white-space: normal; text-align: right; line-height: 1.25 }
 .comparison th { padding-bottom: 0.4rem }
 .comparison th:first-child { width: 24%; text-align: left }
 .comparison [aria-current="true"] { font-weight: 700 }
+.comparison h3 { margin: 0; font: 700 1.1rem/1.3 var(--font-heading) }
+.risk-table { display: grid; grid-template-columns: minmax(0, 1fr); gap: 0.6rem; margin-top: 0.5rem }
 
 @media print {
   body { min-height: 0; background: none; print-color-adjust: exact }

@@ -6,6 +6,7 @@ import ./rules/break_even { milestones, ticket_limit }
 import ./rules/deal { Terms }
 import ./rules/money { rounded }
 import ./rules/plan { Deal, DealId, Plan, max_deals }
+import ./rules/risk { Risks, risks_under }
 import ./rules/run { Name }
 import ./sample { sample_plan }
 
@@ -20,6 +21,7 @@ var chosen_id: DealId = 0
 
 pub live current = @saved.value
 pub live run = @current.run
+pub live forecast = @current.forecast
 pub live sellout = @run.sellout()
 
 // A run over the limit can be edited, but nothing may read its deals' figures.
@@ -28,6 +30,9 @@ pub live has_figures = @sellout.tickets <= ticket_limit
 // The chosen deal may have gone, by an undo or in another tab.
 pub live deal = @current.deals.first_where(other => other.id == @chosen_id) else @current.deals[0]
 pub live turning_points = milestones(@deal.terms, @run)
+pub live risks = risks_of(@deal.terms)
+
+pub fn risks_of(terms: Terms) -> Risks { risks_under(terms, @run, @forecast) }
 
 pub fn choose(id: DealId) { @chosen_id = id }
 

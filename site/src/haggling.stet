@@ -9,6 +9,7 @@ import ./rules/run { Run }
 
 pub live start = desk.current.starting_terms(desk.deal)
 pub live has_moved = @start != desk.deal.terms
+pub live starting_risks = desk.risks_of(@start)
 
 // `refused` is the guarantee that was asked for, if no percentage could make up for it.
 data Move { refused: Amount?, left_at: (Terms, Deal, Run, Forecast) }

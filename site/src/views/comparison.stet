@@ -1,4 +1,4 @@
-// A table of every saved deal's turning points and expected profits.
+// A table of every saved deal's turning points and expected profits, and then its risks.
 import fields
 import extra/data_table
 import ../desk
@@ -9,6 +9,7 @@ import ../rules/money { Pounds }
 import ../rules/plan { Deal, DealId }
 import ../rules/run { Run, Side }
 import ./deal_bar { DealName }
+import ./risk_table { RiskTable }
 
 // An audience that's never reached is one more than a sellout, so that it sorts as the largest.
 data Summary {
@@ -74,6 +75,7 @@ pub view Comparison() {
         }
       }
     </data_table.Table>
+    <RiskTable/>
   </section>
 }
 

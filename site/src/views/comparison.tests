@@ -16,7 +16,7 @@ test "each deal has its own row, which opens it" {
 test "a break-even that's out of reach sorts after the others" {
   tab = open_deal([guarantee(9000)])
   tab.click(role(:button, "Company breaks even"))
-  expect tab.texts(css(".comparison .deal-name")) == ["Halves", "Offer"]
+  expect tab.texts(css(".comparison button .deal-name")) == ["Halves", "Offer"]
   expect tab.texts(css(".comparison .figure"))[5..]
     == ["From 90%", "Out of reach", "Always", "−£7,000", "£6,500"]
 }

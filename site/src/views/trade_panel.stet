@@ -8,10 +8,9 @@ import ../rules/scale { Scale }
 import ../rules/trade { guarantee_without_share }
 import ../wording { describe_steps }
 import ./inputs { MoneyField }
+import ./risk_figures { RiskFigures }
 
-live forecast = desk.current.forecast
-
-fn expected(terms: [Term]) -> Pounds { @forecast.expected_income(terms, desk.run, :venue) }
+fn expected(terms: [Term]) -> Pounds { desk.forecast.expected_income(terms, desk.run, :venue) }
 
 live first_guarantee = guarantee_in(haggling.start)?.amount else 0
 live expected_before = expected(haggling.start)
@@ -19,7 +18,7 @@ live expected_now = expected(desk.deal.terms)
 
 // The slider is in whole pounds, and ends at the first notch where there's no share left to trade.
 live notch = if max(@first_guarantee, @expected_before) > 1000 { 50 } else { 5 }
-live reach = guarantee_without_share(haggling.start, desk.run, @forecast) else max_amount
+live reach = guarantee_without_share(haggling.start, desk.run, desk.forecast) else max_amount
 live last_notch = @reach.to_int(:up).ceil_div(@notch) * @notch
 
 pub view TradePanel() {
@@ -55,6 +54,7 @@ pub view TradePanel() {
         "A trade needs both a guaranteed minimum and a percentage. Add what’s missing under Terms."
       </p>
     }
+    <RiskFigures/>
   </section>
 }
 
