@@ -113,6 +113,7 @@ input[type="range"] { width: 100% }
 .number-field { gap: 0.15rem; min-width: 0; padding-inline: 0.5rem }
 .number-field input { width: 100%; min-width: 0; padding-inline: 0; text-align: right }
 .costs { --figures: 7rem }
+.limits label { grid-template-columns: minmax(0, 1fr) 8.5rem; align-items: center; font-weight: 400 }
 .total { padding-right: 0.55rem; font-size: 0.95rem; font-weight: 700; color: var(--foreground) }
 
 .terms > li { gap: 0; padding: 0; background: var(--paper) }

@@ -97,7 +97,7 @@ test "every part fits a small phone" {
   tab = open_tab("/")
   tab.resize(340, 700)
   tab.type("Guarantee against percentage", "3000")
-  for part in ["Terms", "House", "Costs", "Forecast"] {
+  for part in ["Terms", "House", "Costs", "Forecast", "Red lines"] {
     tab.click(role(:tab, part))
     expect not tab.overflows_horizontally(css("html"))
     expect not tab.overflows_horizontally(css(".editor"))

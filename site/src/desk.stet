@@ -22,6 +22,7 @@ var chosen_id: DealId = 0
 pub live current = @saved.value
 pub live run = @current.run
 pub live forecast = @current.forecast
+pub live red_lines = @current.red_lines
 pub live sellout = @run.sellout()
 
 // A run over the limit can be edited, but nothing may read its deals' figures.

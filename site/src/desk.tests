@@ -2,7 +2,7 @@
 import json
 import test_tabs { BrowserTab, css, open_tab, role }
 import ./link { link_to }
-import ./page_helpers { deal_names, enter, offer, open_deal, small_plan }
+import ./page_helpers { deal_names, enter, offer, open_deal, set_line, small_plan }
 
 with test_tabs
 
@@ -19,7 +19,18 @@ test "an edit to a deal doesn't erase the name that another tab gave it" {
   expect deal_names(tab) == ["Theirs", "Halves"]
 }
 
-type Act = term | trade | price | discount | cost | forecast | new_deal | delete_deal | undo | redo
+type Act =
+  | term
+  | trade
+  | price
+  | discount
+  | cost
+  | forecast
+  | red_line
+  | new_deal
+  | delete_deal
+  | undo
+  | redo
 
 fn act(tab: BrowserTab, kind: Act) {
   match kind {
@@ -37,6 +48,7 @@ fn act(tab: BrowserTab, kind: Act) {
       tab.click(role(:tab, "Forecast"))
       tab.type("Best case", "80")
     }
+    :red_line => set_line(tab, :venue_loss, "5000")
     :new_deal => tab.click("New deal")
     :delete_deal => tab.click("Delete this deal")
     :undo => tab.click("Undo")

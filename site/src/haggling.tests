@@ -111,7 +111,7 @@ test "each of these ends a trade, and Undo brings it back" {
   tab = open_traded()
   end_by(tab, each(Ending.all))
   plan = saved_plan(tab)
-  expect plan == plan.without_trades() and not tab.is_visible("Put it back")
+  expect plan == plan.as_sent() and not tab.is_visible("Put it back")
   tab.click("Undo")
   tab.click(role(:tab, "Venue’s offer"))
   tab.click("Put it back")

@@ -1,3 +1,4 @@
+import ./rules/red_lines { RedLines }
 import ./sample { sample_plan }
 
 test "a link gives back the run, the forecast and the deals that were put in it" (plan: Plan) {
@@ -17,6 +18,15 @@ test "a link that was edited to break a rule is refused" {
   text = json.encode(sample_plan)
   expect text.contains(honest)
   expect plan_in(marker + codec.base64_url(text.replace(honest, edited))) is none
+}
+
+test "red lines are neither sent in a link, nor taken from one that was edited to have them" (
+  lines: RedLines,
+) {
+  var plan = copy sample_plan
+  plan.set_red_lines(lines)
+  expect link_to(plan, "/") == link_to(sample_plan, "/")
+  expect plan_in(marker + codec.base64_url(json.encode(plan))) == sample_plan
 }
 
 test "starting terms are neither sent in a link, nor taken from one that was edited to have them" {

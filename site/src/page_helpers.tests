@@ -58,6 +58,23 @@ pub fn enter(tab: BrowserTab, field: Str, text: Str) {
   tab.press("enter")
 }
 
+pub table RedLine | field: Str {
+  company_loss    | "Most the company can afford to lose"
+  company_chance  | "Highest chance of a loss for the company"
+  venue_loss      | "Most the venue can afford to lose"
+  venue_chance    | "Highest chance of a loss for the venue"
+}
+
+pub fn set_line(tab: BrowserTab, line: RedLine, text: Str) {
+  tab.click(role(:tab, "Red lines"))
+  enter(tab, line.field, text)
+}
+
+pub fn set_most_losses(tab: BrowserTab, company: Str, venue: Str) {
+  set_line(tab, :company_loss, company)
+  set_line(tab, :venue_loss, venue)
+}
+
 // The takings, and what goes to outside fees, the venue and the company.
 pub fn shares(tab: BrowserTab) -> List<Text> { tab.texts(css(".shares dt + dd")) }
 

@@ -87,16 +87,22 @@ pub spec fn profit_at(terms: [Term], run: Run, side: Side, full: Fullness) -> In
 }
 
 // The odds of just those cases in which a side is paid less than its own costs.
-pub spec fn loss_odds_below(forecast: Forecast, end: Int, terms: [Term], run: Run, side: Side) -> Int {
+pub spec fn loss_odds_below(
+  forecast: Forecast,
+  end: Int,
+  terms: [Term],
+  run: Run,
+  side: Side,
+) -> Int {
   require end <= forecast.best + 1
   claim 0 <= result <= odds_below(forecast, end)
-  claim (result == 0) == every fullness in forecast.worst..end {
-    profit_at(terms, run, side, fullness) >= 0
-  }
+  claim (result == 0)
+    == every fullness in forecast.worst..end { profit_at(terms, run, side, fullness) >= 0 }
 
   if end <= forecast.worst { return 0 }
   loses = profit_at(terms, run, side, end - 1) < 0
-  loss_odds_below(forecast, end - 1, terms, run, side) + if loses { forecast.odds(end - 1) } else { 0 }
+  loss_odds_below(forecast, end - 1, terms, run, side)
+    + if loses { forecast.odds(end - 1) } else { 0 }
 }
 
 // Nobody is told to expect more than any case would pay them, or less.

@@ -1,8 +1,10 @@
-// Everything that's saved: the run, its forecast, the deals, and where their trades began.
+// Everything that's saved: the run, its forecast, the deals, where their trades began, and the red
+// lines.
 import json { Json }
 import ./deal { Clause, Term, Terms, guarantee_in, max_terms, repeats }
 import ./forecast { Forecast }
 import ./money { Amount }
+import ./red_lines { RedLines }
 import ./run { Cost, Discounts, Id, Name, Prices, Run, Seats, Side }
 import ./trade { traded }
 
@@ -23,6 +25,7 @@ pub type Plan {
   pub forecast: Forecast,
   pub readonly deals: Deals,
   trades: Map<DealId, Terms> = Map(),
+  pub readonly red_lines: RedLines = RedLines {},
 }
   // Every recovery names one of the run's costs. A stray one would attach itself to the next cost
   // that's given its id.
@@ -99,6 +102,13 @@ pub fn Plan.set_seats(edit self, seats: Seats) { @run.seats = seats }
 pub fn Plan.set_prices(edit self, take prices: Prices) { @run.prices = prices }
 
 pub fn Plan.set_discounts(edit self, discounts: Discounts) { @run.discounts = discounts }
+
+pub fn Plan.set_red_lines(edit self, red_lines: RedLines) {
+  // Every deal and settlement is as it was, and so is every trade.
+  claim identical(self, Plan { ..old self, red_lines })
+
+  @red_lines = red_lines
+}
 
 pub fn Plan.add_cost(edit self, side: Side) {
   // There's one more cost, and no deal recovers it unasked.
@@ -264,4 +274,17 @@ pub fn Plan.put_back(edit self, deal: Deal) {
 pub fn Plan.end_trade(edit self, id: DealId) { @trades.swap_remove(id) }
 
 // The deals as they stand, which is all that the other side is sent.
-pub fn Plan.without_trades(self) -> Plan { Plan { ..self, trades: Map() } }
+pub fn Plan.as_sent(self) -> Plan {
+  claim result.run == @run and result.forecast == @forecast and result.deals == @deals
+  claim result.trades.size == 0 and result.red_lines == RedLines {}
+
+  Plan { ..self, trades: Map(), red_lines: RedLines {} }
+}
+
+// What opening a link leaves: the sender's deals, to be judged by one's own red lines.
+pub fn Plan.after_opening(self, sent: Plan) -> Plan {
+  claim result.run == sent.run and result.forecast == sent.forecast and result.deals == sent.deals
+  claim result.trades.size == 0 and result.red_lines == @red_lines
+
+  Plan { ..sent.as_sent(), red_lines: @red_lines }
+}

@@ -4,13 +4,15 @@ import ../desk
 import ./costs_editor { CostsEditor }
 import ./forecast_editor { ForecastEditor }
 import ./house_editor { HouseEditor }
+import ./red_lines_editor { RedLinesEditor }
 import ./terms_editor { TermsEditor }
 
-table Part | label: Str {
-  terms    | "Terms"
-  house    | "House"
-  costs    | "Costs"
-  forecast | "Forecast"
+table Part  | label: Str {
+  terms     | "Terms"
+  house     | "House"
+  costs     | "Costs"
+  forecast  | "Forecast"
+  red_lines | "Red lines"
 }
 
 pub view Editor() {
@@ -32,6 +34,7 @@ pub view Editor() {
         :house => <HouseEditor/>
         :costs => <CostsEditor/>
         :forecast => <ForecastEditor/>
+        :red_lines => <RedLinesEditor/>
       }
     </tabs.Panel>
   </section>

@@ -3,7 +3,8 @@
 import icons { Icon }
 import widgets/toasts
 import ../numbers { Measure, percent, pounds, read_hundredths }
-import ../rules/money { Percentage, Pounds, Rate, max_amount, whole_rate }
+import ../rules/money { Amount, Percentage, Pounds, Rate, max_amount, whole_rate }
+import ../rules/risk { Chance }
 import ../rules/run { Name }
 
 pub fn refuse(reason: Str) { toasts.show(reason, kind: :error) }
@@ -54,6 +55,43 @@ pub view CountField(label: Str, count: Int, least: Int = 1, most: Int, on.set: I
   }
 
   <NumberField label={label} text={count.with_commas()} measure={:count} on.enter={enter(value)}/>
+}
+
+// This field and the next are cleared by emptying them.
+pub view OptionalMoneyField(label: Str, amount: Amount?, on.set: Amount?) {
+  fn enter(typed: Str) {
+    if typed.is_blank() { return on.set(none) }
+    if read_hundredths(typed, :money) is some(pence) and pence <= max_amount.units {
+      return on.set(Pounds.units(pence))
+    }
+
+    refuse("{label} has to be blank, or in pounds and pence, from £0 to {pounds(max_amount)}.")
+  }
+
+  <NumberField
+    label={label}
+    text={amount.map(it => pounds(it).replace("£", "")) else ""}
+    measure={:money}
+    on.enter={enter(value)}
+  />
+}
+
+pub view OptionalChanceField(label: Str, chance: Chance?, on.set: Chance?) {
+  fn enter(typed: Str) {
+    if typed.is_blank() { return on.set(none) }
+    if read_hundredths(typed, :rate) is some(units) and units % 100 == 0 and units <= whole_rate {
+      return on.set(units / 100)
+    }
+
+    refuse("{label} has to be blank, or a whole percentage from 0% to 100%.")
+  }
+
+  <NumberField
+    label={label}
+    text={chance.map(it => "{it}") else ""}
+    measure={:rate}
+    on.enter={enter(value)}
+  />
 }
 
 view NumberField(label: Str, text: Text, measure: Measure, on.enter: Text) {

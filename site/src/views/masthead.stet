@@ -49,7 +49,7 @@ pub view Masthead() {
 action start_over(fresh: Plan) {
   skip if running
 
-  detail = "This replaces your run and all its deals. Undo brings them back {desk.undo_limit}."
+  detail = "This replaces your run and all its deals, and clears any red lines. Undo brings them back {desk.undo_limit}."
   if desk.has_own_work
       and not await dialog.confirm(
         "Start over?",

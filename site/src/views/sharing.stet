@@ -7,6 +7,7 @@ import widgets/toasts
 import ../desk
 import ../link { link_to, marker, plan_in }
 import ../rules/plan { Plan }
+import ../sample { sample_plan }
 
 // The clipboard is behind a port of our own, since a test can't make the browser's refuse a copy.
 pub port Copier {
@@ -48,12 +49,18 @@ pub view ShareButton() {
   }
 }
 
+// Red lines are kept, so they aren't work that a link would replace.
+fn would_lose_work(sent: Plan) -> Bool {
+  desk.current != desk.current.after_opening(sample_plan)
+    and desk.current != desk.current.after_opening(sent)
+}
+
 pub view LinkOpener() {
   // A plan from a link waits here if opening it would replace someone's work.
   var waiting: Plan? = none
 
   fn accept(sent: Plan) {
-    is_opened = desk.change(plan => plan = sent)
+    is_opened = desk.change(plan => plan = plan.after_opening(sent))
     @waiting = if is_opened { none } else { sent }
   }
 
@@ -63,7 +70,7 @@ pub view LinkOpener() {
     if not router.fragment().starts_with(marker) { return }
     match plan_in(router.fragment()) {
       none => toasts.show("That link is cut short or damaged, so it wasn’t opened.", kind: :error)
-      some(sent) if desk.has_own_work and sent != desk.current => @waiting = sent
+      some(sent) if would_lose_work(sent) => @waiting = sent
       some(sent) => accept(sent)
     }
 
@@ -75,7 +82,7 @@ pub view LinkOpener() {
     <dialog.AlertDialog aria-label="Open the deals in this link?" on.close={@waiting = none}>
       <h2>"Open the deals in this link?"</h2>
       <p>
-        "They replace the run and the deals that are saved in this browser. Undo brings yours back {desk.undo_limit}."
+        "They replace the run and the deals that are saved in this browser. Undo brings yours back {desk.undo_limit}. Any red lines stay as they are."
       </p>
       <footer>
         <button on.click={@waiting = none}>"Keep mine"</button>
