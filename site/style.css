@@ -148,10 +148,13 @@ input[type="range"] { width: 100% }
 .comparison [aria-current="true"] { font-weight: 700 }
 .comparison h3 { margin: 0; font: 700 1.1rem/1.3 var(--font-heading) }
 .risk-table { display: grid; grid-template-columns: minmax(0, 1fr); gap: 0.6rem; margin-top: 0.5rem }
+.crossed-lines { display: grid; gap: 0.4rem; margin: 0; padding: 0.7rem 0.9rem; list-style: none; border-radius: var(--radius); font-size: 0.9rem; background: var(--paper); overflow-wrap: anywhere }
+.crossed-lines .deal-name { font-weight: 700 }
 
+/* A red line may only be shown in the editor, the trade's panel or something that's private. */
 @media print {
   body { min-height: 0; background: none; print-color-adjust: exact }
-  .masthead .row, .deal-bar, .panel.editor, .panel.trade { display: none }
+  .masthead .row, .deal-bar, .panel.editor, .panel.trade, .private { display: none }
   main { padding-block: 1rem 0 }
   .panel { break-inside: avoid }
 }

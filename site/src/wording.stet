@@ -1,7 +1,8 @@
-// How the page names a term, and explains what it paid.
+// How the page names a term, explains what it paid, and says which red lines a deal crosses.
 import ./numbers { exact, percent, pounds, ticket_count }
 import ./rules/deal { Charge, Clause, Guarantee, Recovery }
 import ./rules/ledger { Ledger }
+import ./rules/red_lines { Crossing }
 import ./rules/run { Run, Sales }
 import ./rules/scale { Scale }
 import ./rules/settlement { Line }
@@ -77,4 +78,23 @@ pub fn explain_shortfall(closing: Ledger) -> Text {
   }
 
   "After the {exact(closing.company_costs)} that it recovered, the company {outcome}"
+}
+
+// For example, "crosses the company’s line on its worst loss (£9,000)".
+pub fn describe_crossings(crossings: [Crossing]) -> Text {
+  if crossings.is_empty() { return "crosses no red line" }
+  "crosses {listed(crossings.map(describe_crossing))}"
+}
+
+fn describe_crossing(crossing: Crossing) -> Text {
+  match crossing {
+    :loss(side, most) => "the {side.name}’s line on its worst loss ({pounds(most)})"
+    :chance(side, most) => "the {side.name}’s line on its chance of a loss ({most}%)"
+  }
+}
+
+// "A", "A and B", or "A, B and C".
+fn listed(items: [Text]) -> Text {
+  if items.size <= 1 { return items.join("") }
+  "{items[..items.size - 1].join(", ")} and {items[items.size - 1]}"
 }

@@ -1,6 +1,6 @@
 // What each side can live with. Being exactly on a line doesn't cross it.
 import ./money { Amount }
-import ./risk { Chance }
+import ./risk { Chance, Risk, Risks }
 import ./run { Side }
 
 // One side's two red lines. Each is none while it's blank.
@@ -24,4 +24,33 @@ pub fn RedLines.with_limits(self, side: Side, limits: Limits) -> RedLines {
     :company => RedLines { ..self, company: limits }
     :venue => RedLines { ..self, venue: limits }
   }
+}
+
+pub fn RedLines.are_blank(self) -> Bool { self == RedLines {} }
+
+pub type Crossing = loss(side: Side, most: Amount) | chance(side: Side, most: Chance)
+
+// The company's lines come first.
+pub fn RedLines.crossed_by(self, risks: Risks) -> List<Crossing> {
+  claim every side: Side {
+    every most: Amount {
+      result.has(:loss(side, most)) == (@of(side).most_loss == most and risks.of(side).worst < -most)
+    }
+  }
+
+  claim every side: Side {
+    every most: Chance {
+      result.has(:chance(side, most))
+        == (@of(side).most_chance == most and risks.of(side).chance_of_loss > most)
+    }
+  }
+
+  @company.crossed_by(risks.company, :company) + @venue.crossed_by(risks.venue, :venue)
+}
+
+fn Limits.crossed_by(self, risk: Risk, side: Side) -> List<Crossing> {
+  var crossed = List<Crossing>()
+  if @most_loss is some(most) and -risk.worst > most { crossed.push(:loss(side, most)) }
+  if @most_chance is some(most) and risk.chance_of_loss > most { crossed.push(:chance(side, most)) }
+  crossed
 }

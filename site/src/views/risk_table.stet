@@ -1,4 +1,5 @@
-// The part of the comparison that gives each side's risk under every saved deal.
+// The part of the comparison that gives each side's risk under every saved deal, and the red
+// lines that each deal crosses.
 import fields
 import extra/data_table
 import ../desk
@@ -6,6 +7,7 @@ import ../numbers { exact }
 import ../rules/money { Pounds }
 import ../rules/plan { Deal, DealId }
 import ../rules/risk { Risks }
+import ../wording { describe_crossings }
 import ./deal_bar { DealName }
 
 data RiskRow {
@@ -57,7 +59,18 @@ pub view RiskTable() {
         }
       }
     </data_table.Table>
+    if not desk.red_lines.are_blank() { <CrossedLines/> }
   </div>
+}
+
+// These are kept out of the table, so that its order and its widths in print can't depend on them.
+view CrossedLines() {
+  <ul class="crossed-lines private" aria-label="The red lines that each deal crosses">
+    for deal in desk.current.deals {
+      crossings = desk.red_lines.crossed_by(desk.risks_of(deal.terms))
+      <li><DealName id={deal.id}/>" {describe_crossings(crossings)}."</li>
+    }
+  </ul>
 }
 
 view Worst(amount: Pounds) {

@@ -1,5 +1,5 @@
-import test_tabs { BrowserTab, css, open_tab, role }
-import ../page_helpers { open_plan }
+import test_tabs { BoundingBox, BrowserTab, css, open_tab, role }
+import ../page_helpers { RedLine, open_plan, set_line, set_most_losses }
 import ../rules/fixtures { commission, numbered, recovery, small_run }
 import ../rules/forecast { Forecast }
 import ../rules/plan { Plan }
@@ -36,4 +36,64 @@ test "it finds a worst result that comes at half full" {
     Deal { id: 0, name: "Offer", terms: numbered([recovery(0), commission(10)]) },
   ]))
   expect rows(tab) == ["Offer 49% −£500.00 37% −£4,000.00"]
+}
+
+fn crossed(tab: BrowserTab) -> List<Text> { tab.texts(css(".comparison .crossed-lines li")) }
+
+test "with any red line set, it says which each deal crosses" {
+  tab = open_tab("/")
+  expect crossed(tab) == []
+  set_most_losses(tab, "9000", "5000")
+  expect crossed(tab) == [
+    "Venue’s offer crosses the company’s line on its worst loss (£9,000).",
+    "Company’s counter crosses the venue’s line on its worst loss (£5,000).",
+    "Flat hire crosses the company’s line on its worst loss (£9,000).",
+  ]
+  tab.type("Guarantee against percentage", "4750")
+  expect crossed(tab)[0] == "Venue’s offer crosses no red line."
+  set_line(tab, :company_chance, "20")
+  set_line(tab, :venue_chance, "0")
+  expect crossed(tab)[1]
+    == "Company’s counter crosses the company’s line on its chance of a loss (20%), the venue’s line on its worst loss (£5,000) and the venue’s line on its chance of a loss (0%)."
+}
+
+test "being exactly on a line doesn't cross it" {
+  (line, on_it, just_under): (RedLine, Str, Str) = each(
+    (:company_loss, "11,246.84", "11,246.83"),
+    (:company_chance, "36", "35"),
+    (:venue_loss, "1700", "1699.99"),
+    (:venue_chance, "63", "62"),
+  )
+  tab = open_tab("/")
+  set_line(tab, line, on_it)
+  expect crossed(tab)[0] == "Venue’s offer crosses no red line."
+  set_line(tab, line, just_under)
+  expect crossed(tab)[0].starts_with("Venue’s offer crosses the")
+}
+
+test "a worst result that's a profit crosses no line, even one of £0" {
+  tab = open_tab("/")
+  for line in [RedLine.venue_loss, RedLine.venue_chance] { set_line(tab, line, "0") }
+  expect crossed(tab)[2] == "Flat hire crosses no red line."
+}
+
+// All the words on the paper, and where its parts fall.
+fn printout(tab: BrowserTab) -> (Text, List<BoundingBox>) {
+  tab.set_printing(true)
+  top = tab.bounding_box(css("body")).y
+  boxes =
+    tab.bounding_boxes(css("body, .panel, th")).map(box => BoundingBox { ..box, y: box.y - top })
+  words = tab.screen()
+  tab.set_printing(false)
+  (words, boxes)
+}
+
+test "what's printed has each side's risk, and is the same with red lines as without" {
+  set_time_limit(2m)
+  tab = open_tab("/")
+  before = printout(tab)
+  expect before.0.contains("−£11,246.84")
+  set_most_losses(tab, "9000", "5000")
+  expect crossed(tab).size == 3
+  expect printout(tab) == before
 }
