@@ -4,12 +4,14 @@ import ./numbers { pounds }
 import ./rules/deal { Terms, guarantee_in }
 import ./rules/forecast { Forecast }
 import ./rules/money { Amount }
+import ./rules/notches { notches_for }
 import ./rules/plan { Deal, DealId }
 import ./rules/run { Run }
 
 pub live start = desk.current.starting_terms(desk.deal)
 pub live has_moved = @start != desk.deal.terms
 pub live starting_risks = desk.risks_of(@start)
+pub live notches = notches_for(@start, desk.run, desk.forecast)
 
 // `refused` is the guarantee that was asked for, if no percentage could make up for it.
 data Move { refused: Amount?, left_at: (Terms, Deal, Run, Forecast) }

@@ -26,6 +26,12 @@ pub fn RedLines.with_limits(self, side: Side, limits: Limits) -> RedLines {
   }
 }
 
+pub fn RedLines.only(self, side: Side) -> RedLines {
+  claim every other: Side { result.of(other) == if other == side { @of(side) } else { Limits {} } }
+
+  RedLines {}.with_limits(side, @of(side))
+}
+
 pub fn RedLines.are_blank(self) -> Bool { self == RedLines {} }
 
 pub type Crossing = loss(side: Side, most: Amount) | chance(side: Side, most: Chance)

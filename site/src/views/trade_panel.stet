@@ -3,9 +3,8 @@ import ../desk
 import ../haggling
 import ../numbers { about, percent, pounds }
 import ../rules/deal { Term, guarantee_in, scale_in }
-import ../rules/money { Amount, Pounds, max_amount }
+import ../rules/money { Amount, Pounds }
 import ../rules/scale { Scale }
-import ../rules/trade { guarantee_without_share }
 import ../wording { describe_steps }
 import ./inputs { MoneyField }
 import ./risk_figures { RiskFigures }
@@ -15,11 +14,6 @@ fn expected(terms: [Term]) -> Pounds { desk.forecast.expected_income(terms, desk
 live first_guarantee = guarantee_in(haggling.start)?.amount else 0
 live expected_before = expected(haggling.start)
 live expected_now = expected(desk.deal.terms)
-
-// The slider is in whole pounds, and ends at the first notch where there's no share left to trade.
-live notch = if max(@first_guarantee, @expected_before) > 1000 { 50 } else { 5 }
-live reach = guarantee_without_share(haggling.start, desk.run, desk.forecast) else max_amount
-live last_notch = @reach.to_int(:up).ceil_div(@notch) * @notch
 
 pub view TradePanel() {
   <section class="panel trade" aria-label="Trade the guarantee">
@@ -70,8 +64,8 @@ view Seesaw(guarantee: Amount, scale: Scale) {
         aria-label="Guarantee against percentage"
         aria-valuetext="{pounds(guarantee)} and {percent(scale.rate)}"
         min="0"
-        max={@last_notch}
-        step={@notch}
+        max={haggling.notches.last()}
+        step={haggling.notches.size}
         value={guarantee.to_int(:down)}
         on.input={haggling.offer(Pounds(value))}
       />
