@@ -11,6 +11,7 @@
   --venue: light-dark(#803a84, #cf94d6);
   --fees: light-dark(#7b7470, #9d9691);
   --debt: light-dark(#c0262d, #ff8a8a);
+  --suits: light-dark(#1f8a4c, #5fd18d);
 }
 
 /* Whatever stands for a party or a deal is drawn in its --tone. Red is kept for debts and losses. */
@@ -113,7 +114,7 @@ input[type="range"] { width: 100% }
 .number-field { gap: 0.15rem; min-width: 0; padding-inline: 0.5rem }
 .number-field input { width: 100%; min-width: 0; padding-inline: 0; text-align: right }
 .costs { --figures: 7rem }
-.limits label { grid-template-columns: minmax(0, 1fr) 8.5rem; align-items: center; font-weight: 400 }
+.limits label { display: grid; grid-template-columns: minmax(0, 1fr) 8.5rem; align-items: center; font-weight: 400 }
 .total { padding-right: 0.55rem; font-size: 0.95rem; font-weight: 700; color: var(--foreground) }
 
 .terms > li { gap: 0; padding: 0; background: var(--paper) }
@@ -149,7 +150,8 @@ input[type="range"] { width: 100% }
 .comparison h3 { margin: 0; font: 700 1.1rem/1.3 var(--font-heading) }
 .risk-table { display: grid; grid-template-columns: minmax(0, 1fr); gap: 0.6rem; margin-top: 0.5rem }
 .crossed-lines { display: grid; gap: 0.4rem; margin: 0; padding: 0.7rem 0.9rem; list-style: none; border-radius: var(--radius); font-size: 0.9rem; background: var(--paper); overflow-wrap: anywhere }
-.crossed-lines .deal-name { font-weight: 700 }
+.crossed-lines .deal-name { display: inline; font-weight: 700 }
+.crossed-lines .deal-name::before { display: inline-block; vertical-align: middle }
 
 /* A red line may only be shown in the editor, the trade's panel or something that's private. */
 @media print {

@@ -1,7 +1,7 @@
 // The chosen deal's trade. The plan keeps the terms that it began from.
 import ./desk
 import ./numbers { pounds }
-import ./rules/deal { Terms, guarantee_in }
+import ./rules/deal { Terms, guarantee_in, scale_in }
 import ./rules/forecast { Forecast }
 import ./rules/money { Amount }
 import ./rules/notches { notches_for }
@@ -9,6 +9,7 @@ import ./rules/plan { Deal, DealId }
 import ./rules/run { Run }
 
 pub live start = desk.current.starting_terms(desk.deal)
+pub live can_trade = guarantee_in(@start) is not none and scale_in(@start) is not none
 pub live has_moved = @start != desk.deal.terms
 pub live starting_risks = desk.risks_of(@start)
 pub live notches = notches_for(@start, desk.run, desk.forecast)

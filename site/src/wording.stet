@@ -1,8 +1,9 @@
-// How the page names a term, explains what it paid, and says which red lines a deal crosses.
+// How the page names a term, explains what it paid, and words red lines and what suits them.
 import ./numbers { exact, percent, pounds, ticket_count }
 import ./rules/deal { Charge, Clause, Guarantee, Recovery }
 import ./rules/ledger { Ledger }
 import ./rules/red_lines { Crossing }
+import ./rules/room { Stretch }
 import ./rules/run { Run, Sales }
 import ./rules/scale { Scale }
 import ./rules/settlement { Line }
@@ -91,6 +92,17 @@ fn describe_crossing(crossing: Crossing) -> Text {
     :loss(side, most) => "the {side.name}’s line on its worst loss ({pounds(most)})"
     :chance(side, most) => "the {side.name}’s line on its chance of a loss ({most}%)"
   }
+}
+
+// For example, "£0 to £5,550 and £7,500 suit".
+pub fn describe_stretches(found: [Stretch]) -> Text {
+  if found.is_empty() { return "None suits" }
+  "{listed(found.map(describe_stretch))} {if found.size == 1 { "suits" } else { "suit" }}"
+}
+
+fn describe_stretch(stretch: Stretch) -> Text {
+  if stretch.low == stretch.high { return pounds(stretch.low) }
+  "{pounds(stretch.low)} to {pounds(stretch.high)}"
 }
 
 // "A", "A and B", or "A, B and C".

@@ -1,4 +1,4 @@
-import test_tabs { BoundingBox, BrowserTab, css, open_tab, role }
+import test_tabs { BoundingBox, BrowserTab, css, open_tab, role, wait }
 import ../page_helpers { RedLine, open_plan, set_line, set_most_losses }
 import ../rules/fixtures { commission, numbered, recovery, small_run }
 import ../rules/forecast { Forecast }
@@ -94,6 +94,7 @@ test "what's printed has each side's risk, and is the same with red lines as wit
   before = printout(tab)
   expect before.0.contains("−£11,246.84")
   set_most_losses(tab, "9000", "5000")
-  expect crossed(tab).size == 3
+  wait(1s)
+  expect crossed(tab).size == 3 and tab.count(css(".marks span")) == 1
   expect printout(tab) == before
 }

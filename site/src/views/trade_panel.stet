@@ -8,6 +8,7 @@ import ../rules/scale { Scale }
 import ../wording { describe_steps }
 import ./inputs { MoneyField }
 import ./risk_figures { RiskFigures }
+import ./room_for_deal { Marks, RoomForDeal }
 
 fn expected(terms: [Term]) -> Pounds { desk.forecast.expected_income(terms, desk.run, :venue) }
 
@@ -49,6 +50,7 @@ pub view TradePanel() {
       </p>
     }
     <RiskFigures/>
+    <RoomForDeal/>
   </section>
 }
 
@@ -69,6 +71,7 @@ view Seesaw(guarantee: Amount, scale: Scale) {
         value={guarantee.to_int(:down)}
         on.input={haggling.offer(Pounds(value))}
       />
+      <Marks/>
       <small>"← Venue’s risk"</small>
       <small>"Company’s risk →"</small>
     </div>

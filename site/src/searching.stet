@@ -1,0 +1,35 @@
+// The search for room in the chosen deal. It can take a while, so it's done in a worker.
+import worker
+import ./desk
+import ./haggling
+import ./rules/room { Search, Trials, stretches }
+
+live wanted: Search? = if desk.has_figures and haggling.can_trade and not desk.red_lines.are_blank() {
+  Search { start: haggling.start, run: desk.run, forecast: desk.forecast, notches: haggling.notches }
+} else {
+  none
+}
+
+// `trials` is none if the browser couldn't start a worker.
+data Answer { search: Search, trials: Trials? }
+
+var latest: Answer? = none
+
+// Dragging the forecast changes the search many times a second, and each stop costs a worker.
+const pause = 100ms
+
+task find_room {
+  restart on @wanted
+
+  search = copy @wanted else return
+  await sleep(pause)
+  found = await worker.run(() => search.trials())
+  @latest = Answer { search, trials: found }
+}
+
+// An answer stands only while its figures do, so an old one goes in the same moment that they change.
+live standing: Answer? = if @latest?.search == @wanted { @latest } else { none }
+
+pub live trials: Trials? = @standing?.trials
+pub live has_failed = @standing is not none and @trials is none
+pub live suiting = stretches(@trials else [], desk.red_lines)
