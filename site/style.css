@@ -100,6 +100,9 @@ input[type="range"] { width: 100% }
   background: color-mix(in srgb, var(--tone) 18%, var(--card));
 }
 
+/* The five tabs close up on a small phone, so that none is out of sight. */
+.editor [role="tablist"] { justify-content: space-between; flex-wrap: wrap; gap: 0 0.4rem }
+.editor [role="tab"] { font-size: 0.875rem }
 .editor-body { display: grid; grid-template-columns: minmax(0, 1fr); gap: 1rem; margin: 0; padding: 0; font-size: 0.9rem }
 .editor h3 { margin: 0; font: 700 0.95rem var(--font-sans); color: var(--foreground) }
 .hint { font-size: 0.8rem; color: var(--muted-foreground) }
@@ -114,7 +117,8 @@ input[type="range"] { width: 100% }
 .number-field { gap: 0.15rem; min-width: 0; padding-inline: 0.5rem }
 .number-field input { width: 100%; min-width: 0; padding-inline: 0; text-align: right }
 .costs { --figures: 7rem }
-.limits label { display: grid; grid-template-columns: minmax(0, 1fr) 8.5rem; align-items: center; font-weight: 400 }
+.limits label { display: flex; align-items: center; justify-content: space-between; gap: 0.5rem; font-weight: 400 }
+.limits .number-field { flex: none; width: 8.5rem }
 .total { padding-right: 0.55rem; font-size: 0.95rem; font-weight: 700; color: var(--foreground) }
 
 .terms > li { gap: 0; padding: 0; background: var(--paper) }

@@ -32,6 +32,7 @@ pub live has_figures = @sellout.tickets <= ticket_limit
 pub live deal = @current.deals.first_where(other => other.id == @chosen_id) else @current.deals[0]
 pub live turning_points = milestones(@deal.terms, @run)
 pub live risks = risks_of(@deal.terms)
+pub live crossings = @red_lines.crossed_by(@risks)
 
 pub fn risks_of(terms: Terms) -> Risks { risks_under(terms, @run, @forecast) }
 

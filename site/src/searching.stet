@@ -2,7 +2,9 @@
 import worker
 import ./desk
 import ./haggling
-import ./rules/room { Search, Trials, stretches }
+import ./rules/deal { guarantee_in }
+import ./rules/money { Amount }
+import ./rules/room { Search, Trials, nearest_that_suits, stretches }
 
 live wanted: Search? = if desk.has_figures and haggling.can_trade and not desk.red_lines.are_blank() {
   Search { start: haggling.start, run: desk.run, forecast: desk.forecast, notches: haggling.notches }
@@ -33,3 +35,10 @@ live standing: Answer? = if @latest?.search == @wanted { @latest } else { none }
 pub live trials: Trials? = @standing?.trials
 pub live has_failed = @standing is not none and @trials is none
 pub live suiting = stretches(@trials else [], desk.red_lines)
+
+// Where to go, if the deal as it stands crosses a line and something suits.
+pub live way_out: Amount? = if not desk.crossings.is_empty() and guarantee_in(desk.deal.terms) is some(own) {
+  nearest_that_suits(@trials else [], desk.red_lines, own.amount)
+} else {
+  none
+}

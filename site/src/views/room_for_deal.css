@@ -7,6 +7,9 @@
 
 /* This is as tall while it's looking as it is with one stretch, so that the page keeps still. */
 .findings { display: grid; align-content: start; gap: 0.15rem; min-height: 2.7rem }
+.standing { justify-content: space-between; min-height: 2rem }
+.standing p { flex: 1 1 14rem }
+.standing button { border: 1px solid var(--suits); background: var(--card) }
 .headline { font: 700 1.05rem/1.35 var(--font-heading) }
 .suits::before { content: ""; display: inline-block; width: 1rem; height: 0.4rem; margin-right: 0.45rem; vertical-align: 0.15rem; background: var(--suits) }
 .alone { padding-left: 0.5rem; border-left: 3px solid var(--tone) }

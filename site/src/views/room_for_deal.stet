@@ -26,12 +26,22 @@ pub view Marks() {
 }
 
 pub view RoomForDeal() {
-  live crossings = desk.red_lines.crossed_by(desk.risks)
+  fn go_to_nearest() {
+    haggling.offer(searching.way_out else return)
+
+    // The button has gone, and the keyboard can carry on from here.
+    Window.focus("trade-slider")
+  }
 
   if not desk.red_lines.are_blank() {
     <div class="room">
       if haggling.can_trade { <div class="findings" role="status"><Findings/></div> }
-      <p class="standing">"As it stands, this deal {describe_crossings(@crossings)}."</p>
+      <div class="row standing">
+        <p>"As it stands, this deal {describe_crossings(desk.crossings)}."</p>
+        if searching.way_out is some(guarantee) {
+          <button class="small" on.click={go_to_nearest()}>"Go to {pounds(guarantee)}"</button>
+        }
+      </div>
     </div>
   } else if haggling.can_trade {
     <p class="hint">"Enter red lines to see which guarantees both sides can live with."</p>

@@ -1,7 +1,7 @@
 import json
 import test_tabs { BrowserTab, css, open_blank_tab, open_tab, role, wait }
 import ../page_helpers {
-  enter, open_deal, open_plan, plan_for, saved_plan, set_line, set_most_losses,
+  deal_names, enter, open_deal, open_plan, plan_for, saved_plan, set_line, set_most_losses,
 }
 import ../rules/fixtures { guarantee, percentage }
 import ../rules/forecast { Forecast }
@@ -17,6 +17,8 @@ fn findings(tab: BrowserTab) -> List<Text> {
   wait(1s)
   tab.texts(css(".findings p"))
 }
+
+fn button(tab: BrowserTab) -> Text? { tab.texts(css(".room button")).first() }
 
 test "the stretch that suits both sides follows their lines" {
   set_time_limit(2m)
@@ -52,10 +54,10 @@ test "if nothing suits, it gives each side's own stretches, and follows the fore
   ]
   tab = open_tab("/")
   set_most_losses(tab, "7000", "4000")
-  expect findings(tab) == apart and tab.count(css(".marks span")) == 0
+  expect findings(tab) == apart and tab.count(css(".marks span")) == 0 and button(tab) is none
   tab.click(role(:tab, "Forecast"))
   tab.type("Worst case", "20")
-  expect findings(tab) == ["£3,500 to £4,800 suits both sides."]
+  expect findings(tab) == ["£3,500 to £4,800 suits both sides."] and button(tab) == "Go to £4,800"
   tab.click("Undo")
   expect findings(tab) == apart
 }
@@ -207,4 +209,70 @@ test "pressing the slider above either end of a mark goes to that end of its str
   }
 
   expect reached == ["0", "5550", "7500", "7750"]
+}
+
+// The guarantee and the percentage.
+fn terms_shown(tab: BrowserTab) -> Text {
+  "{tab.value("Guarantee to trade")} at {tab.texts(css(".share strong, .share small")).join(" ")}"
+}
+
+test "a button makes an ordinary move to the nearest guarantee that suits" {
+  set_time_limit(2m)
+  tab = open_tab("/")
+  set_most_losses(tab, "9000", "5000")
+  stretch = findings(tab)
+  tab.click("Go to £4,750")
+  expect terms_shown(tab) == "4,750 at 45.13% then 35.13% above £20,000" and tab.is_focused(slider)
+  expect tab.is_visible("As it stands, this deal crosses no red line.") and button(tab) is none
+  expect findings(tab) == stretch
+  ending = each("Put it back", "Undo", "Keep it", "Save as a new deal")
+  tab.click(ending)
+  is_back = ending == "Put it back" or ending == "Undo"
+  expect terms_shown(tab)
+    .starts_with(if is_back { "7,000 at 40% then 30%" } else { "4,750 at 45.13%" })
+  expect (button(tab) == "Go to £4,750") == is_back and not tab.is_visible("Put it back")
+  expect deal_names(tab).has("£4,750 guarantee") == (ending == "Save as a new deal")
+}
+
+test "it goes up if that's nearer, and to the lower of two as near" {
+  set_time_limit(2m)
+  tab = open_tab("/")
+  set_line(tab, :venue_chance, "50")
+  wait(1s)
+  tab.click("Go to £7,500")
+  expect tab.texts(css(".risk-figures .venue dt + dd"))[0] == "7%"
+  enter(tab, "Guarantee to trade", "6,525")
+  tab.click("Go to £5,550")
+  expect tab.value(slider) == "5550"
+}
+
+test "it waits for the search, and can mend a trade that's out of date where it stands" {
+  // With 62 seats, half a house takes £6,200. The old 40% leaves the company £3,120, and a fair
+  // trade £3,360, against costs of £3,200.
+  tab = open_certain()
+  tab.type(slider, "1000")
+  set_line(tab, :company_loss, "0")
+  tab.click(role(:tab, "House"))
+  enter(tab, "Seats", "62")
+  tab.click(role(:tab, "Costs"))
+  enter(tab, "Posters", "600")
+  expect button(tab) is none
+  wait(1s)
+  tab.click("Go to £1,000")
+  expect tab.is_visible("As it stands, this deal crosses no red line.")
+}
+
+test "it all fits a small phone, and the slider keeps still as the answer comes" {
+  set_time_limit(2m)
+  tab = open_tab("/")
+  tab.resize(340, 700)
+  before = tab.bounding_box(css(".beam input")).y - tab.bounding_box(css(".trade")).y
+  set_most_losses(tab, "9000", "5000")
+  wait(1s)
+  tab.type(slider, "6000")
+  expect button(tab) == "Go to £4,750"
+  expect tab.bounding_box(css(".beam input")).y - tab.bounding_box(css(".trade")).y == before
+  for part in ["html", ".trade", ".comparison", ".editor [role=tablist]"] {
+    expect not tab.overflows_horizontally(css(part))
+  }
 }

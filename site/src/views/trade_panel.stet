@@ -62,6 +62,7 @@ view Seesaw(guarantee: Amount, scale: Scale) {
     </label>
     <div class="beam">
       <input
+        id="trade-slider"
         type="range"
         aria-label="Guarantee against percentage"
         aria-valuetext="{pounds(guarantee)} and {percent(scale.rate)}"
