@@ -20,7 +20,10 @@ live saved = storage.slot("plan", sample_plan, on.outside_change: @history.clear
 var chosen_id: DealId = 0
 
 pub live current = @saved.value
+
+// Slow figures read these parts and not the whole, so that a new red line doesn't redo them.
 pub live run = @current.run
+pub live deals = @current.deals
 pub live forecast = @current.forecast
 pub live red_lines = @current.red_lines
 pub live sellout = @run.sellout()

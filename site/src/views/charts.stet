@@ -56,7 +56,7 @@ pub view Charts() {
 }
 
 view Chart(side: Side) {
-  live curves = desk.current.deals.map(deal => curve_of(deal, desk.run, side))
+  live curves = desk.deals.map(deal => curve_of(deal, desk.run, side))
   live before_trade = curve_of(Deal { ..desk.deal, terms: haggling.start }, desk.run, side)
   live heights = Axis.covering(@before_trade.profits + @curves.flat_map(curve => curve.profits))
 
@@ -134,7 +134,7 @@ view DebtZone() {
 const hill_height = 16.0
 
 view ForecastHill() {
-  forecast = desk.current.forecast
+  forecast = desk.forecast
   peak = F64(forecast.odds(forecast.likeliest))
   depths =
     List.filled_by(101, fullness => 100.0 - hill_height * F64(forecast.odds(fullness)) / peak)

@@ -43,7 +43,7 @@ fn expected_profit(deal: Deal, run: Run, forecast: Forecast, side: Side) -> Poun
 }
 
 pub view Comparison() {
-  live summaries = desk.current.deals.map(deal => summarize(deal, desk.run, desk.current.forecast))
+  live summaries = desk.deals.map(deal => summarize(deal, desk.run, desk.forecast))
   live columns = [
     data_table.column("name", "Deal", cell_class: "wrap"),
     data_table.column("out_of_debt", "Company owes nothing"),

@@ -36,7 +36,7 @@ view BreakEven(side: Side, needed: Int?) {
 }
 
 view DebtRisk(clear_from: Int?) {
-  live chance = desk.current.forecast.chance_of_debt(desk.deal.terms, desk.run)
+  live chance = desk.forecast.chance_of_debt(desk.deal.terms, desk.run)
 
   <div class="stub debt" class.clear={clear_from == 0}>
     <h2>"Company owes money"</h2>

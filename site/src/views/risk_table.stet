@@ -33,7 +33,7 @@ fn row_for(deal: Deal, risks: Risks) -> RiskRow {
 }
 
 pub view RiskTable() {
-  live rows = desk.current.deals.map(deal => row_for(deal, desk.risks_of(deal.terms)))
+  live rows = desk.deals.map(deal => row_for(deal, desk.risks_of(deal.terms)))
   live columns = [
     data_table.column("name", "Deal", cell_class: "wrap"),
     data_table.column("company_chance", "Company’s chance of a loss"),
@@ -66,7 +66,7 @@ pub view RiskTable() {
 // These are kept out of the table, so that its order and its widths in print can't depend on them.
 view CrossedLines() {
   <ul class="crossed-lines private" aria-label="The red lines that each deal crosses">
-    for deal in desk.current.deals {
+    for deal in desk.deals {
       crossings = desk.red_lines.crossed_by(desk.risks_of(deal.terms))
       <li><DealName id={deal.id}/>" {describe_crossings(crossings)}."</li>
     }
