@@ -6,8 +6,15 @@ import ./rules/deal { guarantee_in }
 import ./rules/money { Amount }
 import ./rules/room { Search, Trials, nearest_that_suits, stretches }
 
-live wanted: Search? = if desk.has_figures and haggling.can_trade and not desk.red_lines.are_blank() {
-  Search { start: haggling.start, run: desk.run, forecast: desk.forecast, notches: haggling.notches }
+live wanted: Search? = if desk.has_figures
+    and haggling.can_trade
+    and not desk.red_lines.are_blank() {
+  Search {
+    start: haggling.start,
+    run: desk.run,
+    forecast: desk.forecast,
+    notches: haggling.notches,
+  }
 } else {
   none
 }
@@ -29,7 +36,8 @@ task find_room {
   @latest = Answer { search, trials: found }
 }
 
-// An answer stands only while its figures do, so an old one goes in the same moment that they change.
+// An answer stands only while its figures do, so an old one goes in the same moment that they
+// change.
 live standing: Answer? = if @latest?.search == @wanted { @latest } else { none }
 
 pub live trials: Trials? = @standing?.trials
@@ -37,7 +45,8 @@ pub live has_failed = @standing is not none and @trials is none
 pub live suiting = stretches(@trials else [], desk.red_lines)
 
 // Where to go, if the deal as it stands crosses a line and something suits.
-pub live way_out: Amount? = if not desk.crossings.is_empty() and guarantee_in(desk.deal.terms) is some(own) {
+pub live way_out: Amount? = if not desk.crossings.is_empty()
+    and guarantee_in(desk.deal.terms) is some(own) {
   nearest_that_suits(@trials else [], desk.red_lines, own.amount)
 } else {
   none

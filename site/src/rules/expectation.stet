@@ -3,6 +3,7 @@
 import ./contract { paid }
 import ./deal { Term }
 import ./forecast { Forecast }
+import ./red_lines { Limits }
 import ./run { Cost, Fullness, Run, Sellout, Side }
 
 pub spec fn paid_at(
@@ -103,6 +104,33 @@ pub spec fn loss_odds_below(
   loses = profit_at(terms, run, side, end - 1) < 0
   loss_odds_below(forecast, end - 1, terms, run, side)
     + if loses { forecast.odds(end - 1) } else { 0 }
+}
+
+// No case loses a side more than it can afford, and the exact odds of a loss are no more than it
+// accepts.
+pub spec fn keeps_within(
+  limits: Limits,
+  side: Side,
+  terms: [Term],
+  run: Run,
+  forecast: Forecast,
+) -> Bool {
+  opaque
+
+  end = forecast.best + 1
+  can_afford = if limits.most_loss is some(most) {
+    every fullness in forecast.worst..end { profit_at(terms, run, side, fullness) >= -most.units }
+  } else {
+    true
+  }
+
+  accepts = if limits.most_chance is some(most) {
+    loss_odds_below(forecast, end, terms, run, side) * 100 <= most * odds_below(forecast, end)
+  } else {
+    true
+  }
+
+  can_afford and accepts
 }
 
 // Nobody is told to expect more than any case would pay them, or less.

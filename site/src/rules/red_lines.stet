@@ -27,7 +27,9 @@ pub fn RedLines.with_limits(self, side: Side, limits: Limits) -> RedLines {
 }
 
 pub fn RedLines.only(self, side: Side) -> RedLines {
-  claim every other: Side { result.of(other) == if other == side { @of(side) } else { Limits {} } }
+  claim every other: Side {
+    result.of(other) == if other == side { @of(side) } else { Limits {} }
+  }
 
   RedLines {}.with_limits(side, @of(side))
 }
@@ -38,9 +40,15 @@ pub type Crossing = loss(side: Side, most: Amount) | chance(side: Side, most: Ch
 
 // The company's lines come first.
 pub fn RedLines.crossed_by(self, risks: Risks) -> List<Crossing> {
+  claim result.is_empty() == every side: Side {
+    (if @of(side).most_loss is some(most) { risks.of(side).worst >= -most })
+      and (if @of(side).most_chance is some(most) { risks.of(side).chance_of_loss <= most })
+  }
+
   claim every side: Side {
     every most: Amount {
-      result.has(:loss(side, most)) == (@of(side).most_loss == most and risks.of(side).worst < -most)
+      result.has(:loss(side, most))
+        == (@of(side).most_loss == most and risks.of(side).worst < -most)
     }
   }
 
@@ -56,7 +64,7 @@ pub fn RedLines.crossed_by(self, risks: Risks) -> List<Crossing> {
 
 fn Limits.crossed_by(self, risk: Risk, side: Side) -> List<Crossing> {
   var crossed = List<Crossing>()
-  if @most_loss is some(most) and -risk.worst > most { crossed.push(:loss(side, most)) }
+  if @most_loss is some(most) and risk.worst < -most { crossed.push(:loss(side, most)) }
   if @most_chance is some(most) and risk.chance_of_loss > most { crossed.push(:chance(side, most)) }
   crossed
 }

@@ -60,7 +60,17 @@ fn risk_to(side: Side, terms: [Term], run: Run, forecast: Forecast) -> Risk {
   (sellout, costs) = (run.sellout(), run.costs_of(side))
   var loss_odds = 0, worst: Pounds? = none
   for fullness in forecast.worst..=forecast.best {
+    invariant loss_odds == loss_odds_below(forecast, fullness, terms, run, side)
+    invariant (worst is none) == (fullness == forecast.worst)
+    invariant if worst is some(lowest) {
+      (any done in forecast.worst..fullness { profit_at(terms, run, side, done) == lowest.units })
+        and every done in forecast.worst..fullness {
+          profit_at(terms, run, side, done) >= lowest.units
+        }
+    }
+
     profit = outcome(terms, run.costs, sellout.sales_at(fullness)).paid_to(side) - costs
+    prove profit.units == profit_at(terms, run, side, fullness)
     if profit < 0 { loss_odds += forecast.odds(fullness) }
     worst = min(worst else profit, profit)
   }
