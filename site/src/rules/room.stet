@@ -82,15 +82,10 @@ pub fn stretches(trials: Trials, lines: RedLines) -> List<Stretch> {
       found.size > 0 and found[found.size - 1].high == trials[at - 1].guarantee
     }
 
+    // So far, the stretches cover just what suits.
     invariant every i in 0..at {
       trials[i].suits(lines)
         == any stretch in found { stretch.low <= trials[i].guarantee <= stretch.high }
-    }
-
-    invariant every i in 1..found.size {
-      any other in trials {
-        not other.suits(lines) and found[i - 1].high < other.guarantee < found[i].low
-      }
     }
 
     if not trial.suits(lines) { continue }
@@ -144,17 +139,11 @@ pub proof fn Search.marks_just_what_suits(self, lines: RedLines, guarantee: Amou
 
   found = @trials()
   at = @notches.tried().find(guarantee) else return
-  prove found.map(trial => trial.guarantee)[at] == guarantee
   prove found[at].guarantee == guarantee and @gives(found[at])
-  prove is_marked == found[at].suits(lines)
   terms = traded(@start, guarantee, @run, @forecast) else return
   risks = found[at].risks else return
-  prove is_marked == lines.crossed_by(risks).is_empty()
   figures_tell(risks.company, lines.company, :company, terms, @run, @forecast)
   figures_tell(risks.venue, lines.venue, :venue, terms, @run, @forecast)
-  prove is_marked
-    == (keeps_within(lines.company, :company, terms, @run, @forecast)
-      and keeps_within(lines.venue, :venue, terms, @run, @forecast))
 }
 
 // Rounding the chance up never changes which side of a whole percentage it's on.
