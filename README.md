@@ -4,6 +4,7 @@ A web page for an Edinburgh fringe venue and a visiting company who are bargaini
 
     stet run --watch    # serves the page, and prints its address
     stet test           # needs Node 22.15 or later, and Chromium
+    stet test --scripts # also times the search on the built site, which needs Python
     stet prove
     stet release        # writes the site to site/dist
 
@@ -48,7 +49,8 @@ Changes are saved in the browser as you go, and a typed figure when you press En
 ## Limits
 
 - **Figures are worked out for runs of up to 100,000 tickets,** which is seats times shows. A larger run still opens, and can be edited, saved and sent. A sentence takes the place of its figures, and the editor gives only the totals of what was entered: the sellout and each side's costs.
-- **The slowest plan that we could find within that limit takes about 35 seconds** to open, and the page is frozen meanwhile. Most of that work is done again after each change. It has 100,000 tickets at £1,000, and six deals of 80 terms, each with a fee of £999.99 a ticket and 60 recoveries. That keeps both sides so near their turning points that every audience has to be tried. A 100% fee by itself on 100,000 tickets takes under half a second. Those times are for the built site, in Chromium on a four-core Xeon.
+- **The slowest plan that we could find within that limit takes about 35 seconds** to open, and the page is frozen meanwhile. Most of that work is done again after each change to the run, the forecast or a deal. It has 100,000 tickets at £1,000, and six deals of 80 terms, each with a fee of £999.99 a ticket and 60 recoveries. That keeps both sides so near their turning points that every audience has to be tried. A 100% fee by itself on 100,000 tickets takes under half a second. Those times are for the built site, in Chromium on a four-core Xeon.
+- **The search for room for a deal takes about half a second on the sample, and about 10 seconds on the slowest plan** that we could find for it. That has 100,000 tickets at £1,000, a forecast from 0% to 100%, and 80 terms with a £5,000,000 guarantee. On a plan like the one above it takes about 7 seconds. The page can be used meanwhile, and its longest pause was under a tenth of a second. Moving the slider, or changing a red line while any is set, needs no new search. test/search_time.py gives the first two times, which are from the same machine.
 - **Opening a link replaces the plan,** apart from your red lines, after asking. Undo is the only way back.
 - **A debt has one threshold,** and all that's below it is hatched. So an odd deal, such as a fee below a recovery, can be marked "In debt" at small audiences where it owes nothing. That never hides a debt, and the settlement is exact.
 
@@ -69,7 +71,7 @@ The brief leaves these open, so check them against your contract.
 
 ## What's proved
 
-These hold for every call that returns, and stop at the figures that are handed to the page. The code is in site/src/rules. There contract.stet, expectation.stet and bargain.stet say what a term, a forecast and a fair trade mean, apart from the code that works them out.
+These hold for every call that returns, and stop at the figures that are handed to the page. The code is in site/src/rules. There contract.stet, expectation.stet and bargain.stet say what a term, a forecast, a red line and a fair trade mean, apart from the code that works them out.
 
 - **Every penny is accounted for.** The venue, the company and outside fees add up to the takings. Each gets the sum of its own lines of the settlement, and the company gets the balance too.
 - **Terms apply in order.** Each pays what the contract says, from what those above it left. Adding a term leaves the others in their order.
@@ -88,6 +90,12 @@ These hold for every call that returns, and stop at the figures that are handed 
 - **Putting a trade back gives exactly its starting terms,** and leaves the other deals and their starting terms alone. Removing a cost takes its recovery out of those terms, and nothing else. That the other edits to the run and the forecast leave them alone is only tested.
 - **An edit to a deal ends its trade just when it changes the terms,** and ends no other. No trade outlives its deal, or recovers a cost that has gone.
 - **The guarantee that needs no share is exact.** From there up a share of 0% holds the venue's expected income, and from the starting guarantee to just below there it doesn't. Rounding that up to the slider's last notch is only tested.
+- **A side's chance of a loss** is the share of the forecast's odds in which it's paid less than its costs, rounded up. **Its worst result** comes in one of those cases, and none is worse. The chance is 0% just when the worst result isn't a loss.
+- **A line is said to be crossed just when** it's set, and that side's figure is beyond it.
+- **A guarantee that's tried is in a stretch just when** its trade is accepted, and gives terms under which no case loses a side more than it can afford, and the exact odds of a loss are no more than it accepts. A stretch ends on guarantees that were tried, and two are always parted by one that doesn't suit. That the page searches from the right terms and figures, and draws the marks in the right place, is only tested.
+- **The guarantees that are tried** go from £0 by the least stride that takes at most 200 steps, and end at the last notch.
+- **The nearest guarantee that suits** is one that was tried, and the lower of two as near. There's none just when nothing suits. When its button shows is only tested.
+- **A link is the same whatever the red lines are,** and what's read from one has none. A plan that has opened a link has the sender's deals and its own red lines. Setting them changes nothing else in the plan. That the other edits leave them alone is only tested.
 
 ## What's checked as it runs
 
@@ -105,6 +113,7 @@ Each search for a turning point also checks that its run is within the limit, an
 - That the stubs and the table show the right turning points. site/src/turning_points.tests goes to each one and reads its settlement.
 - That the other edits do what was asked, such as moving a term.
 - That a trade outlasts reloads and changes to the run, the forecast and other deals, in two tabs, and that each thing that should end it does. site/src/haggling.tests tries those. So too that a link leaves it out, and when it's called out of date.
+- That no answer is shown for old figures, and that what's printed has the same words and layout with red lines as without. test/search_time.py checks that the search doesn't freeze the built page. The sentence for a browser that can't start the search has only been tried by hand.
 - That a run over the limit shows just its sentence, and that plans and links from earlier versions open with nothing lost.
 - That settling, forecasting and trading don't overflow on the largest run that can be entered.
 - The rest of the page: its charts, headlines and table, the profits in them, its fields, saving, undo and links. It has only been tried in Chromium.
@@ -112,4 +121,4 @@ Each search for a turning point also checks that its run is within the limit, an
 
 ## Stet's parts
 
-The page uses the starter's look, extra/data_table, extra/sortable, extra/undo, icons, and the dialog, toasts, tabs, menus, tooltips and shortcuts widgets. There's no part for charts, so those are drawn by hand. It leaves out extra/zoomable, since a chart always shows the whole house and a drag on it picks an audience, and extra/panes, since the page scrolls as a whole and the editor needs just one width.
+The page uses the starter's look, extra/data_table, extra/sortable, extra/undo, icons, and the dialog, toasts, tabs, menus, tooltips and shortcuts widgets. There's no part for charts, so those are drawn by hand, as are the slider's marks. The crossed lines are a list below the table of risks, and not a column, so that nothing printed can be sorted or sized by them. It leaves out extra/zoomable, since a chart always shows the whole house and a drag on it picks an audience, and extra/panes, since the page scrolls as a whole and the editor needs just one width.
