@@ -36,6 +36,14 @@ Changes are saved in the browser as you go, and a typed figure when you press En
 - Being exactly on a line doesn't cross it. With any set, the comparison says which lines each deal crosses, or that it crosses none.
 - **They're private.** No link carries them, and nothing that's printed shows or depends on them. Opening a link keeps yours, so it doesn't ask first if they're all that you've entered. Starting over asks, and clears them.
 
+## Where a side loses more than it can afford
+
+- The most that a side can afford to lose is a dashed red line across its own chart, labelled with the amount. A highest chance of a loss draws nothing.
+- A line below the chart's foot extends that chart's scale, on round numbers, which may raise its top too. One that's more than twice as far below £0 as the foot leaves the scale alone, and a sentence under the chart takes its place. So on a chart whose foot is £0, only a line of £0 is drawn.
+- The line's label stays beside it, and the chosen audience's label moves out of its way.
+- The settlement says by how much a side's loss is more than it can afford, to the penny, and nothing if it's on its line or within it. That goes by the chosen audience, even outside the forecast, so a deal that crosses no red line can still have it.
+- **None of this is printed,** since red lines are private. On paper each chart has the scale that it would have with no line.
+
 ## Room for a deal
 
 - With any red line set, each of the slider's notches is traded as a move would be, from the starting terms on the current figures. It **suits** if that trade isn't refused and crosses no line. What suits is marked on the slider, and each unbroken stretch is listed.
