@@ -1,7 +1,10 @@
 // What each side can live with. Being exactly on a line doesn't cross it.
-import ./money { Amount }
+import ./contract { paid }
+import ./deal { Term }
+import ./money { Amount, Pounds }
 import ./risk { Chance, Risk, Risks }
-import ./run { Side }
+import ./run { Run, Side }
+import ./settlement { outcome }
 
 // One side's two red lines. Each is none while it's blank.
 pub data Limits { most_loss: Amount? = none, most_chance: Chance? = none }
@@ -67,4 +70,20 @@ fn Limits.crossed_by(self, risk: Risk, side: Side) -> List<Crossing> {
   if @most_loss is some(most) and risk.worst < -most { crossed.push(:loss(side, most)) }
   if @most_chance is some(most) and risk.chance_of_loss > most { crossed.push(:chance(side, most)) }
   crossed
+}
+
+// How much more than it can afford a side loses at this audience, if it does.
+pub fn RedLines.overrun(self, side: Side, terms: [Term], run: Run, tickets: Int) -> Pounds? {
+  require 0 <= tickets <= run.sellout().tickets
+
+  spec loss = run.costs_of(side).units - paid(terms, run.costs, run.sellout(), side, tickets)
+  claim (result is not none) == (@of(side).most_loss is some(most) and loss > most.units)
+  claim if result is some(over) and @of(side).most_loss is some(most) {
+    most.units + over.units == loss
+  }
+
+  most = try @of(side).most_loss
+  income = outcome(terms, run.costs, run.sellout().sales(tickets)).paid_to(side)
+  over = run.costs_of(side) - income - most
+  if over > 0 { over } else { none }
 }

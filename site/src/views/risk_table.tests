@@ -98,3 +98,14 @@ test "what's printed has each side's risk, and is the same with red lines as wit
   expect crossed(tab).size == 3 and tab.count(css(".marks span")) == 1
   expect printout(tab) == before
 }
+
+test "nor does a printed settlement say that a side loses more than it can afford" {
+  set_time_limit(2m)
+  tab = open_tab("/")
+  tab.type("Audience", "300")
+  before = printout(tab)
+  set_most_losses(tab, "9000", "1000")
+  expect tab.texts(css(".overrun"))
+    == ["£700.00 more than it can afford", "£2,111.30 more than it can afford"]
+  expect printout(tab) == before
+}

@@ -10,6 +10,7 @@ dt { font-size: 0.85rem; font-weight: 600 }
 dd { margin: 0; font: 700 1.4rem/1.3 var(--font-heading) }
 .debt dd { color: var(--debt) }
 .after-costs { font: 0.8rem/1.4 var(--font-sans) }
+.overrun { font: 700 0.8rem/1.4 var(--font-sans) }
 
 .debt-notice {
   display: flex;

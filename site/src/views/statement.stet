@@ -59,6 +59,7 @@ view Shares(closing: Ledger, takings: Pounds) {
 
 view Share(side: Side, paid: Pounds) {
   live profit = paid - desk.run.costs_of(side)
+  live overrun = desk.red_lines.overrun(side, desk.deal.terms, desk.run, desk.audience)
 
   <div class={side.name} class.debt={paid < 0}>
     <dt>{side.label}</dt>
@@ -66,6 +67,9 @@ view Share(side: Side, paid: Pounds) {
     <dd class="after-costs" class.loss={@profit < 0}>
       "{exact(@profit.abs())} {if @profit < 0 { "loss" } else { "profit" }} after costs"
     </dd>
+    if @overrun is some(over) {
+      <dd class="overrun loss private">"{exact(over)} more than it can afford"</dd>
+    }
   </div>
 }
 

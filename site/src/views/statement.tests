@@ -1,5 +1,7 @@
-import test_tabs { BrowserTab, css, open_tab }
-import ../page_helpers { enter, offer, open_deal, open_plan, recovery_before_guarantee, shares }
+import test_tabs { BrowserTab, css, open_tab, role, wait }
+import ../page_helpers {
+  enter, offer, open_deal, open_plan, recovery_before_guarantee, set_line, set_most_losses, shares,
+}
 import ../rules/fixtures { guarantee, posters, recovery }
 
 with test_tabs
@@ -101,4 +103,65 @@ test "a printed settlement has its shares, every row and the debt" {
   expect tab.texts(css(".statement .amount"))
     == ["£3,559.56", "£170.86", "£7,000.00", "£0.00", "£0.00", "−£3,611.30"]
   expect tab.is_visible("The company owes £3,611.30.")
+}
+
+// What's added under the company's loss, and under the venue's.
+fn overruns(tab: BrowserTab) -> (Text, Text) {
+  added = ["company", "venue"].map(side => tab.texts(css(".{side} .after-costs + dd")).join("|"))
+  (added[0], added[1])
+}
+
+fn overruns_at(tab: BrowserTab, tickets: Int) -> (Text, Text) {
+  enter(tab, "Tickets sold", "{tickets}")
+  overruns(tab)
+}
+
+fn open_with_lines() -> BrowserTab {
+  tab = open_tab("/")
+  set_most_losses(tab, "9000", "5000")
+  tab
+}
+
+test "each side is told how much more than it can afford it loses, under the chosen deal" {
+  tab = open_with_lines()
+  expect overruns_at(tab, 300) == ("£2,111.30 more than it can afford", "")
+  expect tab.texts(css(".debt-notice strong")) == ["The company owes £3,611.30."]
+  tab.click(role(:tab, "Company’s counter"))
+  expect overruns(tab) == ("", "£700.00 more than it can afford")
+  set_line(tab, :venue_loss, "")
+  expect overruns(tab) == ("", "")
+  tab.click("Undo")
+  expect overruns(tab) == ("", "£700.00 more than it can afford")
+}
+
+test "nothing is added on the line or within it, and a penny beyond it counts" {
+  tab = open_with_lines()
+  expect overruns_at(tab, 486) == ("£10.30 more than it can afford", "")
+  expect overruns_at(tab, 487) == ("", "") and tab.is_visible("£8,999.00 loss after costs")
+  set_line(tab, :company_loss, "8,999")
+  expect overruns(tab) == ("", "")
+  set_line(tab, :company_loss, "8,998.99")
+  expect overruns(tab) == ("£0.01 more than it can afford", "")
+}
+
+test "it goes by the chosen audience, even outside the forecast, and follows a trade" {
+  set_time_limit(2m)
+  tab = open_with_lines()
+  wait(1s)
+  tab.click("Go to £4,750")
+  expect tab.is_visible("As it stands, this deal crosses no red line.")
+  expect overruns_at(tab, 288) == ("", "")
+  expect overruns_at(tab, 0) == ("£3,250.00 more than it can afford", "")
+  tab.click("Put it back")
+  expect overruns(tab) == ("£5,500.00 more than it can afford", "")
+}
+
+test "a chance of a loss adds nothing, and a line of £0 adds to any loss but to no profit" {
+  tab = open_tab("/")
+  set_line(tab, :venue_chance, "50")
+  expect overruns_at(tab, 1728) == ("", "")
+  set_line(tab, :venue_loss, "0")
+  expect overruns(tab) == ("", "£172.43 more than it can afford")
+  tab.click(role(:tab, "Flat hire"))
+  expect overruns(tab) == ("", "")
 }
