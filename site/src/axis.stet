@@ -1,6 +1,6 @@
 // A chart's money axis, which always includes zero and ends on round numbers.
 import ./numbers { pounds }
-import ./rules/money { Pounds }
+import ./rules/money { Amount, Pounds }
 
 // The three numbers are whole pounds.
 pub type Axis { low: Int, high: Int, step: Int } where low < high and step > 0
@@ -12,6 +12,24 @@ pub fn Axis.covering(amounts: [Pounds]) -> Axis {
   most = max(amounts.max() else 0, 1).units.ceil_div(100)
   step = round_step((most - least).ceil_div(most_gaps))
   Axis { low: least.floor_div(step) * step, high: most.ceil_div(step) * step, step }
+}
+
+// This axis, extended if need be to take in a loss. It's none if that would squash the curves.
+pub fn Axis.taking_in(self, loss: Amount) -> Axis? {
+  // The scale stays as it is down to its foot, and is extended down to twice that.
+  spec pence_to_foot = -@low * 100
+  claim (result is none) == (loss.units > 2 * pence_to_foot)
+  claim if loss.units <= pence_to_foot { result == self }
+
+  // Neither the loss nor anything that was on the chart falls off it.
+  claim if result is some(axis) {
+    axis.low * 100 <= -loss.units and axis.low <= @low and axis.high >= @high
+  }
+
+  foot = Pounds(@low)
+  if -loss >= foot { return self }
+  if -loss < foot * 2 { return none }
+  Axis.covering([-loss, Pounds(@high)])
 }
 
 // The first of 1, 2, 5, 10, 20, 50 and so on that's large enough.
