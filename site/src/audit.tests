@@ -1,9 +1,9 @@
 // Reads a settlement off the page, and checks it as either side's bookkeeper would.
 import test_tabs { BrowserTab, css }
-import ./page_helpers { shares }
+import ./page_helpers { saved_plan, shares }
 import ./rules/deal { Clause, Terms }
 import ./rules/money { Pounds }
-import ./rules/run { Run }
+import ./rules/run { Run, Side }
 import ./rules/settlement { settle }
 
 // Its label won't do as a target, since a deal may be named "Audience" too.
@@ -15,7 +15,9 @@ pub fn expect_sound(tab: BrowserTab, terms: Terms, run: Run) {
     shares(tab).map(text => read_money(text)) else panic("there are four figures")
   expect fees + venue + company == takings
   expect_debt_notice(tab, fees + venue - takings)
-  expect tab.count(css("polyline.chosen")) == 2
+  expect_overrun(tab, :venue, run.costs_of(:venue) - venue)
+  expect_overrun(tab, :company, run.costs_of(:company) - company)
+  expect tab.count(css("polyline.chosen:not(.on-paper *)")) == 2
 
   rows = payment_rows(tab, takings)
   expect (total(rows, "Outside"), total(rows, "Venue"), total(rows, "Company"))
@@ -43,6 +45,18 @@ fn expect_debt_notice(tab: BrowserTab, shortfall: Pounds) {
     expect owed == [shortfall]
   } else {
     expect tab.count(css(".debt-notice")) == 0
+  }
+}
+
+fn expect_overrun(tab: BrowserTab, side: Side, loss: Pounds) {
+  told = tab.texts(css(".{side.name} .overrun")).map(words => {
+    read_money(words.strip_suffix(" more than it can afford") else panic("it says by how much"))
+  })
+
+  if saved_plan(tab).red_lines.of(side).most_loss is some(most) and loss > most {
+    expect told == [loss - most]
+  } else {
+    expect told.is_empty()
   }
 }
 

@@ -6,6 +6,7 @@ import ./page_helpers { enter, offer, open_plan, plan_for, shares }
 import ./rules/fixtures { busy_terms, small_run }
 import ./rules/forecast { Forecast }
 import ./rules/plan { Deal, Plan }
+import ./rules/red_lines { Limits, RedLines }
 import ./rules/run { Price, Run }
 import ./sample { sample_plan }
 
@@ -66,7 +67,12 @@ test "any plan that a link could hold is shown, and adds up" (sent: Plan) {
 test "so is a deal with every kind of term, in any order" {
   set_time_limit(5m)
   deal = Deal { id: 0, name: "Busy", terms: busy_terms(each(0..32)) }
-  plan = Plan(small_run(), Forecast { worst: 10, likeliest: 45, best: 90 }, [deal])
+  var plan = Plan(small_run(), Forecast { worst: 10, likeliest: 45, best: 90 }, [deal])
+  plan.set_red_lines(RedLines {
+    company: Limits { most_loss: 3500 },
+    venue: Limits { most_loss: 500 },
+  })
+
   expect_all_sound(open_plan(plan), plan)
 }
 

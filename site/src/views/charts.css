@@ -3,7 +3,7 @@
   --hill: color-mix(in srgb, var(--foreground) 11%, transparent);
 }
 
-.charts { display: grid; grid-template-columns: repeat(auto-fit, minmax(15rem, 1fr)); align-items: end; gap: 1rem 1.5rem }
+.charts { display: grid; grid-template-columns: repeat(auto-fit, minmax(15rem, 1fr)); align-items: start; gap: 1rem 1.5rem }
 figure { --margins: 0 1.2rem 0 2.9rem; margin: 0 }
 figcaption { margin: 0 0 0.9rem; color: var(--muted-foreground) }
 h2 { color: var(--foreground) }
@@ -26,6 +26,20 @@ polygon { fill: var(--hill) }
 .debt-zone { container-type: inline-size; height: 100%; border-right: 1px solid var(--debt); background: var(--hatching); text-align: center }
 .debt-zone span { font-size: 0.75rem; font-weight: 700; color: var(--debt) }
 @container (width < 3rem) { .debt-zone span { display: none } }
+
+/* The label shrinks on a narrow chart, so that the longest amount keeps to one line. */
+.loss-line { container-type: inline-size; width: 100%; margin-top: -1px; border-top: 2px dashed var(--debt) }
+.affords { font-size: 0.75rem; font-weight: 600; color: var(--debt) }
+p.affords { padding-top: 0.3rem; text-align: center; text-wrap: balance }
+
+.loss-line span {
+  position: absolute;
+  inset: 0.3rem 0 auto auto;
+  font-size: min(0.75rem, 5.8cqi);
+  line-height: 0.9rem;
+  white-space: nowrap;
+  background: color-mix(in srgb, var(--card) 85%, transparent);
+}
 
 .cursor { height: 100%; border-left: 1px dashed var(--foreground) }
 .dot, .even { position: absolute; width: 0.8rem; height: 0.8rem; border-radius: 50%; translate: -50% -50% }
@@ -53,6 +67,10 @@ polygon { fill: var(--hill) }
 .key-debt::before { content: ""; border: 1px solid var(--debt); background: var(--hatching) }
 .key-forecast::before { content: ""; background: var(--muted-foreground); opacity: 0.4; clip-path: polygon(0 100%, 60% 15%, 100% 100%) }
 .legend .key-before::before { content: ""; height: 0.5rem; border-top: 2px dotted }
+
+@media screen {
+  .on-paper { display: none }
+}
 
 @media print {
   .legend .end { display: none }

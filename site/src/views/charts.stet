@@ -5,9 +5,9 @@
 import ../axis { Axis }
 import ../desk
 import ../haggling
-import ../numbers { about }
+import ../numbers { about, pounds }
 import ../rules/deal { Term }
-import ../rules/money { Pounds }
+import ../rules/money { Amount, Pounds }
 import ../rules/plan { Deal, DealId }
 import ../rules/run { Run, Sales, Side }
 import ../rules/settlement { outcome }
@@ -59,36 +59,73 @@ view Chart(side: Side) {
   live curves = desk.deals.map(deal => curve_of(deal, desk.run, side))
   live before_trade = curve_of(Deal { ..desk.deal, terms: haggling.start }, desk.run, side)
   live heights = Axis.covering(@before_trade.profits + @curves.flat_map(curve => curve.profits))
+  live most_loss = desk.red_lines.of(side).most_loss
 
   <figure class="chart-{side.name}">
     <figcaption>
       <h2>"{side.label}’s profit"</h2>
       <small>"after {about(desk.run.costs_of(side))} of its own costs"</small>
     </figcaption>
-    <Plot label="{side.label}’s profit by audience, under each saved deal">
-      <Grid heights={@heights}/>
-      if side == :company { <DebtZone/> }
-      <svg viewBox="0 0 100 100" preserveAspectRatio="none" aria-hidden="true">
-        <ForecastHill/>
-        if haggling.has_moved {
-          <polyline class="before-trade" points={@before_trade.points(@heights)}/>
-        }
-        // The chosen deal is drawn last, so that it's on top.
-        for curve in @curves.sorted_by(it => it.deal == desk.deal.id) key curve.deal {
-          <polyline
-            class="deal-{curve.deal}"
-            class.chosen={curve.deal == desk.deal.id}
-            points={curve.points(@heights)}
-          />
-        }
-      </svg>
-      <BreakEvenDot side={side} heights={@heights}/>
-      <Cursor side={side} heights={@heights}/>
-    </Plot>
-    <div class="audiences" aria-hidden="true">
-      for label in ["Empty", "25%", "Half full", "75%", "Sellout"] { <span>{label}</span> }
+    <div class.private={@most_loss is not none}>
+      <Drawing
+        side={side}
+        curves={@curves}
+        before_trade={@before_trade}
+        heights={@heights}
+        most_loss={@most_loss}
+      />
     </div>
+    // Even the scale would give a red line away, so paper gets a drawing that knows of none.
+    if @most_loss is not none {
+      <div class="on-paper">
+        <Drawing side={side} curves={@curves} before_trade={@before_trade} heights={@heights}/>
+      </div>
+    }
   </figure>
+}
+
+// `heights` is the scale that the curves alone need.
+view Drawing(
+  side: Side,
+  curves: List<Curve>,
+  before_trade: Curve,
+  heights: Axis,
+  most_loss: Amount? = none,
+) {
+  live with_line = if most_loss is some(most) { heights.taking_in(most) } else { none }
+  live scale = @with_line else heights
+
+  <Plot label="{side.label}’s profit by audience, under each saved deal">
+    <Grid heights={@scale}/>
+    if side == :company { <DebtZone/> }
+    <svg viewBox="0 0 100 100" preserveAspectRatio="none" aria-hidden="true">
+      <ForecastHill/>
+      if haggling.has_moved {
+        <polyline class="before-trade" points={before_trade.points(@scale)}/>
+      }
+      // The chosen deal is drawn last, so that it's on top.
+      for curve in curves.sorted_by(it => it.deal == desk.deal.id) key curve.deal {
+        <polyline
+          class="deal-{curve.deal}"
+          class.chosen={curve.deal == desk.deal.id}
+          points={curve.points(@scale)}
+        />
+      }
+    </svg>
+    if most_loss is some(most) and @with_line is not none {
+      <div class="loss-line" style.top="{@scale.depth_of(-most)}%">
+        <span class="affords">"Can afford to lose {pounds(most)}"</span>
+      </div>
+    }
+    <BreakEvenDot side={side} heights={@scale}/>
+    <Cursor side={side} heights={@scale}/>
+  </Plot>
+  <div class="audiences" aria-hidden="true">
+    for label in ["Empty", "25%", "Half full", "75%", "Sellout"] { <span>{label}</span> }
+  </div>
+  if most_loss is some(most) and @with_line is none {
+    <p class="affords">"Can afford to lose {pounds(most)}, below this chart"</p>
+  }
 }
 
 view Plot(label: Str, children: view()) {

@@ -79,10 +79,12 @@ test "a worst result that's a profit crosses no line, even one of £0" {
 
 // All the words on the paper, and where its parts fall.
 fn printout(tab: BrowserTab) -> (Text, List<BoundingBox>) {
+  // A curve's box is rounded by how far the page has scrolled, so each is measured from the top.
+  tab.focus("Copy link")
   tab.set_printing(true)
   top = tab.bounding_box(css("body")).y
-  boxes =
-    tab.bounding_boxes(css("body, .panel, th")).map(box => BoundingBox { ..box, y: box.y - top })
+  parts = css("body, .panel, th, .tick, polyline, .dot, .even, .cursor b")
+  boxes = tab.bounding_boxes(parts).map(box => BoundingBox { ..box, y: box.y - top })
   words = tab.screen()
   tab.set_printing(false)
   (words, boxes)
@@ -108,4 +110,17 @@ test "nor does a printed settlement say that a side loses more than it can affor
   expect tab.texts(css(".overrun"))
     == ["£700.00 more than it can afford", "£2,111.30 more than it can afford"]
   expect printout(tab) == before
+}
+
+test "nor does a printed chart show a line, by its words, its scale or where its labels go" {
+  set_time_limit(2m)
+  tab = open_tab("/")
+  tab.type("Guarantee against percentage", "6000")
+  tab.type("Audience", "700")
+  before = printout(tab)
+  for (company, venue) in [("9000", "12000"), ("40000", "20000.01")] {
+    set_most_losses(tab, company, venue)
+    expect tab.texts(css(".affords")).size == 2
+    expect printout(tab) == before
+  }
 }

@@ -1,0 +1,101 @@
+// The most that a side can afford to lose, as it's drawn on that side's chart.
+import test_tabs { BoundingBox, BrowserTab, css, open_tab, role }
+import ../page_helpers { offer, open_deal, set_line, set_most_losses }
+import ../rules/run { Side }
+
+with test_tabs
+
+// `line` is how far down the chart the line is.
+data Shown { foot: Text, top: Text, line: Text? = none, words: List<Text> = [] }
+
+fn shown(tab: BrowserTab, side: Side) -> Shown {
+  ticks = tab.texts(css(".chart-{side.name} .tick span"))
+  line = css(".chart-{side.name} .loss-line")
+  Shown {
+    foot: ticks[0],
+    top: ticks[ticks.size - 1],
+    line: if tab.count(line) == 0 { none } else { tab.attribute(line, "style") },
+    words: tab.texts(css(".chart-{side.name} .affords")),
+  }
+}
+
+const company_at_first = Shown { foot: "−£20k", top: "£20k" }
+const venue_at_first = Shown { foot: "−£10k", top: "£10k" }
+
+fn with_line(chart: Shown, depth: Str, amount: Str) -> Shown {
+  Shown { ..chart, line: "top: {depth}%;", words: ["Can afford to lose {amount}"] }
+}
+
+test "each side's line is on its own chart, and is labelled with pence if there are any" {
+  tab = open_tab("/")
+  set_most_losses(tab, "9000", "5000")
+  expect shown(tab, :company) == with_line(company_at_first, "72.5", "£9,000")
+  expect shown(tab, :venue) == with_line(venue_at_first, "75", "£5,000")
+  set_line(tab, :company_loss, "8998.99")
+  expect shown(tab, :company).words == ["Can afford to lose £8,998.99"]
+}
+
+test "a scale is extended down to twice its foot, and beyond that there's a sentence" {
+  tab = open_tab("/")
+  at_first = tab.attribute(css(".chart-venue .chosen"), "points")
+  far = Shown { ..venue_at_first, words: ["Can afford to lose £20,000.01, below this chart"] }
+  for (typed, chart) in [
+    ("12000", with_line(Shown { foot: "−£15k", top: "£10k" }, "88", "£12,000")),
+    ("20000", with_line(Shown { foot: "−£20k", top: "£10k" }, "100", "£20,000")),
+    ("20000.01", far),
+    ("", venue_at_first),
+  ] {
+    set_line(tab, :venue_loss, typed)
+    expect shown(tab, :venue) == chart and shown(tab, :company) == company_at_first
+  }
+
+  expect tab.attribute(css(".chart-venue .chosen"), "points") == at_first
+  tab.click("Undo")
+  expect shown(tab, :venue) == far
+}
+
+test "a chance of a loss draws nothing, and a line of £0 lies along £0" {
+  tab = open_tab("/")
+  set_line(tab, :venue_chance, "50")
+  expect shown(tab, :company) == company_at_first and shown(tab, :venue) == venue_at_first
+  set_line(tab, :venue_loss, "0")
+  expect shown(tab, :venue) == with_line(venue_at_first, "50", "£0")
+}
+
+test "an edit that deepens the curves brings a far-off line onto the chart" {
+  tab = open_deal(offer())
+  set_line(tab, :venue_loss, "6000.01")
+  expect shown(tab, :venue).line is none
+  tab.click(role(:tab, "Costs"))
+  tab.type(role(:field, "Technician"), "1500")
+  tab.press("enter")
+  expect shown(tab, :venue).words == ["Can afford to lose £6,000.01"]
+  tab.click("Undo")
+  expect shown(tab, :venue).words == ["Can afford to lose £6,000.01, below this chart"]
+}
+
+fn middle(box: BoundingBox) -> F64 { box.y + box.height / 2.0 }
+
+test "on an extended scale, the line, the curves and the dots are all where the ticks say" {
+  set_time_limit(2m)
+  tab = open_tab("/")
+  tab.resize(each(340, 1400), 800)
+  tab.type("Guarantee against percentage", "4750")
+  tab.type("Audience", "0")
+  set_line(tab, :company_loss, "25000")
+  expect tab.texts(css(".chart-company .tick span"))
+    == ["−£30k", "−£20k", "−£10k", "£0", "£10k", "£20k"]
+  ticks = tab.bounding_boxes(css(".chart-company .tick"))
+  for (part, amount) in [(".loss-line", -25_000.0), (".dot", -12_250.0), (".even", 0.0)] {
+    wanted = ticks[3].y + (ticks[4].y - ticks[3].y) * amount / 10_000.0
+    expect (middle(tab.bounding_box(css(".chart-company {part}"))) - wanted).abs() < 1.0
+  }
+
+  // At an empty house these lose £12,250, £14,500 and £16,700.
+  for (curve, depth) in [
+    (".chosen", "64.50"), (".before-trade", "69.00"), ("polyline.deal-2", "73.40"),
+  ] {
+    points = tab.attribute(css(".chart-company .private {curve}"), "points") else ""
+    expect points.starts_with("0.00,{depth} ")
+  }
+}
