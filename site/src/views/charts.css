@@ -35,18 +35,21 @@ p.affords { padding-top: 0.3rem; text-align: center; text-wrap: balance }
 .loss-line span {
   position: absolute;
   inset: 0.3rem 0 auto auto;
+  z-index: 1;
   font-size: min(0.75rem, 5.8cqi);
   line-height: 0.9rem;
   white-space: nowrap;
   background: color-mix(in srgb, var(--card) 85%, transparent);
 }
 
+.loss-line.over span { inset-block: auto calc(0.3rem + 2px) }
+
 .cursor { height: 100%; border-left: 1px dashed var(--foreground) }
-.dot, .even { position: absolute; width: 0.8rem; height: 0.8rem; border-radius: 50%; translate: -50% -50% }
+.dot, .even, .reading { position: absolute; width: 0.8rem; height: 0.8rem; border-radius: 50%; translate: -50% -50% }
 .even { border: 3px solid var(--tone); background: var(--card) }
 .dot { background: var(--tone) }
 
-.dot b {
+.reading b {
   position: absolute;
   inset: auto 0.8rem 0.9rem auto;
   padding: 0.05rem 0.4rem;
@@ -57,9 +60,9 @@ p.affords { padding-top: 0.3rem; text-align: center; text-wrap: balance }
   background: var(--tone);
 }
 
-.dot small { display: block; font-size: 0.7rem; color: inherit }
+.reading small { display: block; font-size: 0.7rem; color: inherit }
 .below b { inset-block: 0.9rem auto }
-.flipped b { inset: 0.9rem auto auto 0.8rem }
+.flipped b { inset-inline: 0.8rem auto }
 
 .legend { display: flex; flex-wrap: wrap; gap: 0.2rem 1rem }
 .legend span::before { display: inline-block; width: 0.8rem; height: 0.8rem; margin-right: 0.35rem; vertical-align: -0.15rem }

@@ -3,6 +3,7 @@
 // The lines are in an SVG of 100 by 100 that's stretched to fit. Words and dots are HTML, placed by
 // the same percentages, so they keep their size and shape on any screen.
 import ../axis { Axis }
+import ../chart_labels { Band, place_cursor_label, place_line_label, under_the_chart }
 import ../desk
 import ../haggling
 import ../numbers { about, pounds }
@@ -94,6 +95,14 @@ view Drawing(
 ) {
   live with_line = if most_loss is some(most) { heights.taking_in(most) } else { none }
   live scale = @with_line else heights
+  live amount = profit(desk.deal.terms, desk.run, side, desk.sales)
+  live line = if most_loss is some(most) and @with_line is not none {
+    place_line_label(@scale.depth_of(-most), @scale.depth_of(@amount))
+  } else {
+    none
+  }
+
+  live taken = if most_loss is none { none } else { @line?.line_band() else under_the_chart }
 
   <Plot label="{side.label}’s profit by audience, under each saved deal">
     <Grid heights={@scale}/>
@@ -112,18 +121,18 @@ view Drawing(
         />
       }
     </svg>
-    if most_loss is some(most) and @with_line is not none {
-      <div class="loss-line" style.top="{@scale.depth_of(-most)}%">
+    if most_loss is some(most) and @line is some(line) {
+      <div class="loss-line" class.over={not line.is_below} style.top="{line.from}%">
         <span class="affords">"Can afford to lose {pounds(most)}"</span>
       </div>
     }
     <BreakEvenDot side={side} heights={@scale}/>
-    <Cursor side={side} heights={@scale}/>
+    <Cursor side={side} heights={@scale} amount={@amount} taken={@taken}/>
   </Plot>
   <div class="audiences" aria-hidden="true">
     for label in ["Empty", "25%", "Half full", "75%", "Sellout"] { <span>{label}</span> }
   </div>
-  if most_loss is some(most) and @with_line is none {
+  if most_loss is some(most) and @line is none {
     <p class="affords">"Can afford to lose {pounds(most)}, below this chart"</p>
   }
 }
@@ -194,25 +203,26 @@ view BreakEvenDot(side: Side, heights: Axis) {
   }
 }
 
-// The most of a chart's height that the cursor's label takes. Any nearer the top, it goes below its
-// dot, to keep clear of the caption.
-const label_height = 20.0
-
-view Cursor(side: Side, heights: Axis) {
-  amount = profit(desk.deal.terms, desk.run, side, desk.sales)
+// Its label keeps out of what's `taken`.
+view Cursor(side: Side, heights: Axis, amount: Pounds, taken: Band?) {
   owed = if side == :company {
     outcome(desk.deal.terms, desk.run.costs, desk.sales).debt()
   } else {
     0
   }
 
+  is_flipped = across(desk.audience) < 30.0
+  label = place_cursor_label(heights.depth_of(amount), is_flipped, taken)
+
   <div
     class="cursor"
-    class.flipped={across(desk.audience) < 30.0}
-    class.below={heights.depth_of(amount) < label_height}
+    class.flipped={is_flipped}
+    class.below={label.is_below}
+    class.debt={owed > 0}
     style.left="{across(desk.audience)}%"
   >
-    <div class="dot" class.debt={owed > 0} style.top="{heights.depth_of(amount)}%">
+    <div class="dot" style.top="{heights.depth_of(amount)}%"></div>
+    <div class="reading" style.top="{label.from}%">
       <b>
         {about(amount)} if owed > 0 { <small>"Owes {about(owed)}"</small> }
       </b>

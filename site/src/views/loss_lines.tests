@@ -1,7 +1,12 @@
 // The most that a side can afford to lose, as it's drawn on that side's chart.
 import test_tabs { BoundingBox, BrowserTab, css, open_tab, role }
-import ../page_helpers { offer, open_deal, set_line, set_most_losses }
+import ../page_helpers { offer, open_deal, open_plan, set_line, set_most_losses, small_plan }
+import ../rules/fixtures { guarantee }
+import ../rules/money { Amount }
+import ../rules/plan { Plan }
+import ../rules/red_lines { Limits, RedLines }
 import ../rules/run { Side }
+import ../sample { sample_plan }
 
 with test_tabs
 
@@ -98,4 +103,38 @@ test "on an extended scale, the line, the curves and the dots are all where the 
     points = tab.attribute(css(".chart-company .private {curve}"), "points") else ""
     expect points.starts_with("0.00,{depth} ")
   }
+}
+
+fn with_losses(take plan: Plan, company: Amount, venue: Amount) -> Plan {
+  plan.set_red_lines(RedLines {
+    company: Limits { most_loss: company },
+    venue: Limits { most_loss: venue },
+  })
+
+  plan
+}
+
+test "at every audience, on a phone or a desktop, a line's words are clear of the other labels" {
+  set_time_limit(2m)
+
+  // The lines are across the curves, at the foot, near the top, far off, and at their longest.
+  plan = each(
+    with_losses(sample_plan, 9000, 0),
+    with_losses(small_plan(offer()), 6000, 3000),
+    with_losses(small_plan([guarantee(69_000)]), 0, 10_000_000),
+    with_losses(small_plan([guarantee(10_000_000)]), 9_999_999.99, 100),
+    with_losses(small_plan([guarantee(6900)]), 50_000, 50_000),
+  )
+  tab = open_plan(plan)
+  tab.resize(each(320, 1400), 700)
+  for fullness in [0, 10, 17, 22, 29, 45, 70, 100] {
+    tab.type("Audience", "{plan.run.sellout().tickets_at(fullness)}")
+    others =
+      tab.bounding_boxes(css("figcaption, .tick span, .audiences, .debt-zone span, .cursor b"))
+    words = tab.bounding_boxes(css(".affords"))
+    expect words.size == 2
+    for box in words { expect not others.any(other => other.overlaps(box)) }
+  }
+
+  expect not tab.overflows_horizontally(css("html"))
 }
