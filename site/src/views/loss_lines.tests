@@ -1,6 +1,6 @@
 // The most that a side can afford to lose, as it's drawn on that side's chart.
 import test_tabs { BoundingBox, BrowserTab, css, open_tab, role }
-import ../page_helpers { offer, open_deal, open_plan, set_line, set_most_losses, small_plan }
+import ../page_helpers { enter, offer, open_deal, open_plan, set_line, set_most_losses, small_plan }
 import ../rules/fixtures { guarantee }
 import ../rules/money { Amount }
 import ../rules/plan { Plan }
@@ -77,6 +77,17 @@ test "an edit that deepens the curves brings a far-off line onto the chart" {
   expect shown(tab, :venue).words == ["Can afford to lose £6,000.01"]
   tab.click("Undo")
   expect shown(tab, :venue).words == ["Can afford to lose £6,000.01, below this chart"]
+}
+
+test "a line keeps its amount when a slide changes the scale, and when that's undone" {
+  tab = open_deal(offer())
+  set_line(tab, :company_loss, "4000")
+  at_first = with_line(Shown { foot: "−£6k", top: "£4k" }, "80", "£4,000")
+  expect shown(tab, :company) == at_first
+  enter(tab, "Guarantee to trade", "3500")
+  expect shown(tab, :company) == with_line(Shown { foot: "−£8k", top: "£4k" }, "66.6667", "£4,000")
+  tab.click("Undo")
+  expect shown(tab, :company) == at_first
 }
 
 fn middle(box: BoundingBox) -> F64 { box.y + box.height / 2.0 }
