@@ -1,8 +1,10 @@
 // What each side can live with. Being exactly on a line doesn't cross it.
 import ./contract { paid }
 import ./deal { Term }
+import ./expectation { profit_at }
+import ./forecast { Forecast }
 import ./money { Amount, Pounds }
-import ./risk { Chance, Risk, Risks }
+import ./risk { Chance, Risk, Risks, risks_under }
 import ./run { Run, Side }
 import ./settlement { outcome }
 
@@ -86,4 +88,40 @@ pub fn RedLines.overrun(self, side: Side, terms: [Term], run: Run, tickets: Int)
   income = outcome(terms, run.costs, run.sellout().sales(tickets)).paid_to(side)
   over = run.costs_of(side) - income - most
   if over > 0 { over } else { none }
+}
+
+// The page never contradicts itself. A deal is said to cross a side's line on its worst loss just
+// when the settlement of some case in the forecast says that it loses more than it can afford.
+pub proof fn RedLines.overruns_match_crossings(
+  self,
+  side: Side,
+  terms: [Term],
+  run: Run,
+  forecast: Forecast,
+) {
+  spec crossings = @crossed_by(risks_under(terms, run, forecast))
+  claim if @of(side).most_loss is some(most) {
+    if crossings.has(:loss(side, most)) {
+      any fullness in forecast.worst..=forecast.best {
+        if @overrun(side, terms, run, run.sellout().tickets_at(fullness)) returns over {
+          over is not none
+        }
+      }
+    } else {
+      every fullness in forecast.worst..=forecast.best {
+        @overrun(side, terms, run, run.sellout().tickets_at(fullness)) is none
+      }
+    }
+  }
+
+  most = @of(side).most_loss else return
+  prove every fullness in forecast.worst..=forecast.best {
+    (@overrun(side, terms, run, run.sellout().tickets_at(fullness)) is not none)
+      == (profit_at(terms, run, side, fullness) < -most.units)
+  }
+
+  prove (risks_under(terms, run, forecast).of(side).worst < -most)
+    == any fullness in forecast.worst..=forecast.best {
+      profit_at(terms, run, side, fullness) < -most.units
+    }
 }
