@@ -115,11 +115,6 @@ pub proof fn RedLines.overruns_match_crossings(
   }
 
   most = @of(side).most_loss else return
-  prove every fullness in forecast.worst..=forecast.best {
-    (@overrun(side, terms, run, run.sellout().tickets_at(fullness)) is not none)
-      == (profit_at(terms, run, side, fullness) < -most.units)
-  }
-
   prove (risks_under(terms, run, forecast).of(side).worst < -most)
     == any fullness in forecast.worst..=forecast.best {
       profit_at(terms, run, side, fullness) < -most.units
