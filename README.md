@@ -15,7 +15,7 @@ It opens on a made-up sample. Change that, or choose **Start over**.
 1. Enter seats, prices and discounts under **House**, each side's bills under **Costs**, and how full you expect the run to be under **Forecast**.
 2. Stack the deal under **Terms**, and drag them into the order that the contract has.
 3. Slide **Trade the guarantee for a share**. The percentage moves so that the venue's expected income holds, and you can put it back, keep it, or save it as a new deal. A guarantee that's typed under Terms changes by itself.
-4. Watch each side's risk under the slider. Enter what each can live with under **Red lines**, and the slider marks the guarantees that suit both.
+4. Watch each side's risk under the slider. Enter what each can live with under **Red lines**, and the slider marks the guarantees that suit both. The charts and the settlement show where a side loses more than it can afford.
 5. Compare up to six deals on the charts, and press any point for its settlement.
 
 Changes are saved in the browser as you go, and a typed figure when you press Enter or leave its field. The last 200 can be undone, until you reload or make a change in another tab. A tab that has missed another's save catches up, and asks you to make your change again. **Copy link** puts the plan in a link, with both sides' costs and without your red lines.
@@ -100,6 +100,8 @@ These hold for every call that returns, and stop at the figures that are handed 
 - **The guarantee that needs no share is exact.** From there up a share of 0% holds the venue's expected income, and from the starting guarantee to just below there it doesn't. Rounding that up to the slider's last notch is only tested.
 - **A side's chance of a loss** is the share of the forecast's odds in which it's paid less than its costs, rounded up. **Its worst result** comes in one of those cases, and none is worse. The chance is 0% just when the worst result isn't a loss.
 - **A line is said to be crossed just when** it's set, and that side's figure is beyond it.
+- **A side loses more than it can afford just when** its costs, less what the contract pays it at that audience, are beyond its line, and the excess is exact to the penny. A deal crosses that line just when some case of the forecast has such an excess. That the settlement shows it, for the chosen deal and audience, is only tested.
+- **A line is left off a chart just when** it's more than twice as far below £0 as the foot. Otherwise the scale takes it in and loses none of its range, and is unchanged if the line already fits. That's in site/src/axis.stet. That the ticks are round, and that the line is drawn at its amount on the scale of the curves and dots, is only tested.
 - **A guarantee that's tried is in a stretch just when** its trade is accepted, and gives terms under which no case loses a side more than it can afford, and the exact odds of a loss are no more than it accepts. A stretch ends on guarantees that were tried, and two are always parted by one that doesn't suit. That the page searches from the right terms and figures, and draws the marks in the right place, is only tested.
 - **The guarantees that are tried** go from £0 by the least stride that takes at most 200 steps, and end at the last notch.
 - **The nearest guarantee that suits** is one that was tried, and the lower of two as near. There's none just when nothing suits. When its button shows is only tested.
@@ -117,11 +119,12 @@ Each search for a turning point also checks that its run is within the limit, an
 
 ## What's only tested
 
-- The settlement as it's drawn: its rows' order, payees, amounts and running balance, that they add up payee by payee to the totals, and the amount in the notice of a debt. site/src/audit.tests reads those back on generated plans, on shuffled deals that have every kind of term, after random use, and after each edit in sessions of twenty.
+- The settlement as it's drawn: its rows' order, payees, amounts and running balance, that they add up payee by payee to the totals, the amount in the notice of a debt, and how much more than it can afford a side loses. site/src/audit.tests reads those back on generated plans, on shuffled deals that have every kind of term, after random use, and after each edit in sessions of twenty.
 - That the stubs and the table show the right turning points. site/src/turning_points.tests goes to each one and reads its settlement.
 - That the other edits do what was asked, such as moving a term.
 - That a trade outlasts reloads and changes to the run, the forecast and other deals, in two tabs, and that each thing that should end it does. site/src/haggling.tests tries those. So too that a link leaves it out, and when it's called out of date.
-- That no answer is shown for old figures, and that what's printed has the same words and layout with red lines as without. test/search_time.py checks that the search doesn't freeze the built page. The sentence for a browser that can't start the search has only been tried by hand.
+- That no answer is shown for old figures, and that what's printed has the same words, layout and curves with red lines as without. test/search_time.py checks that the search doesn't freeze the built page. The sentence for a browser that can't start the search has only been tried by hand.
+- That a line's words on a chart are clear of its other labels. site/src/views/loss_lines.tests measures that on screens 320 and 1,400 pixels wide.
 - That a run over the limit shows just its sentence, and that plans and links from earlier versions open with nothing lost.
 - That settling, forecasting and trading don't overflow on the largest run that can be entered.
 - The rest of the page: its charts, headlines and table, the profits in them, its fields, saving, undo and links. It has only been tried in Chromium.
