@@ -79,33 +79,49 @@ The brief leaves these open, so check them against your contract.
 
 ## What's proved
 
-These hold for every call that returns, and stop at the figures that are handed to the page. The code is in site/src/rules. There contract.stet, expectation.stet and bargain.stet say what a term, a forecast, a red line and a fair trade mean, apart from the code that works them out.
+The proofs are about the sums, which are in site/src/rules unless another file is named. There contract.stet, expectation.stet and bargain.stet restate "How it reads a deal", and the code is proved to agree with them. Three gaps apply throughout:
+
+- **The page is only tested.** No proof says that it passes on what you entered, or shows the answers correctly. REVIEWS.md has a case where a typed term and a move of the slider get mixed up.
+- **A forecast's cases are its whole percentages of the house.** Expected income, risk, crossed lines and what suits leave out the audiences between them, which may do worse.
+- **A proof says that an answer is right, and not that there will be one.** That the sums don't overflow is proved for a sellout, and only tested for the rest.
+
+### A settlement
 
 - **Every penny is accounted for.** The venue, the company and outside fees add up to the takings. Each gets the sum of its own lines of the settlement, and the company gets the balance too.
-- **Terms apply in order.** Each pays what the contract says, from what those above it left. Adding a term leaves the others in their order.
-- **No expense is recovered twice,** or for more than it cost. That rests on the first of the checks below.
-- **Every recovery names one of the run's costs,** whatever the page does to a plan. No deal recovers a cost that has just been added, and removing a cost removes its recoveries and no other term.
+- **Terms apply in order.** Each is paid from what those above it left. Adding a term leaves the others in their order.
+- **No expense is recovered twice,** or for more than it cost. That rests on the check, as the page runs, that a deal has just one recovery of each cost.
+- **Every recovery names one of the run's costs.** No deal recovers a cost that has just been added, and removing a cost removes its recoveries and no other term.
 - **The company's debt** is exactly what the others get beyond the takings. A recovery or a percentage never takes more than is in the pot.
-- **The venue gets at least its guarantee,** and crossing a step never leaves either side with less of the money that's shared.
-- **A sellout** is every seat at every show's price, less the discounts, to the nearest penny, and working it out can't overflow. A smaller audience takes its proportion of that. Each side's costs are the sum of its own bills.
-- **Each turning point is exact.** Every audience from there up is enough, and one ticket fewer isn't. There's none only if a sellout falls short. Its percentage, from site/src/numbers.stet, is the least whole one that has that many tickets.
-- **Expected income** is what the contract pays in each case of the forecast, averaged by the odds above, to the nearest penny. It lies between the least and the most that those cases pay.
-- **The chance of a debt** is the share of those odds in which the company owes money, rounded up. It's 0% just when no audience from the worst case to the best leaves a debt. A debt that only lies between two whole percentages shows as 1%, whatever its odds.
-- **A trade gives the guarantee that was asked for, and moves every rate by the same shift,** until it reaches 0% or 100%. The steps' thresholds, the fees, the recoveries and the order stay as they were. Rates rise only for a lower guarantee, and fall only for a higher one.
-- **A trade never lowers the venue's expected income,** and every lower shift would, as far down as the rates may go.
-- **A trade is refused just when** the guarantee goes down and no upward shift would make up for it.
+- **The venue gets at least its guarantee.** Crossing a step of the percentage never leaves either side with less of the money that's shared.
+- **A sellout** takes every seat at every show's price, less the discounts, to the nearest penny. A smaller audience takes its proportion of that. Each side's costs are the sum of its own bills.
+
+### Breaking even, and risk
+
+- **The audience at which a side breaks even, or the company stops owing, is exact.** Every audience from there up is enough, and one ticket fewer isn't. It's out of reach only if a sellout falls short. Its percentage is rounded up (site/src/numbers.stet).
+- **Expected income** is the average of what a side is paid in the forecast's cases, weighed by their odds, to the nearest penny. It lies between the least and the most that those cases pay.
+- **The chance of a debt** is the chance of the cases in which the company owes money, rounded up. It's 0% just when no audience at all, from the worst case to the best, leaves a debt. A debt that only lies between two cases shows as 1%, whatever its odds.
+- **A side's chance of a loss** is the chance of the cases in which it's paid less than its costs, rounded up. **Its worst result** is its lowest profit in any case. The chance is 0% just when that isn't a loss.
+
+### A trade
+
+- **A trade gives the guarantee that was asked for, and moves every rate by the same amount,** stopping at 0% or 100%. Rates rise only for a lower guarantee, and fall only for a higher one. The steps' thresholds, the fees, the recoveries and the order stay as they were.
+- **A trade never lowers the venue's expected income.** Of the rates that it may move to, it takes the lowest that hold that income.
+- **A trade is refused just when** the guarantee goes down and no rise in the rates would make up for it.
 - **Each move is traded from the starting terms,** on the current run and forecast. It changes no other deal, and no deal's starting terms. A move that's refused changes nothing.
-- **Putting a trade back gives exactly its starting terms,** and leaves the other deals and their starting terms alone. Removing a cost takes its recovery out of those terms, and nothing else. That the other edits to the run and the forecast leave them alone is only tested.
-- **An edit to a deal ends its trade just when it changes the terms,** and ends no other. No trade outlives its deal, or recovers a cost that has gone.
-- **The guarantee that needs no share is exact.** From there up a share of 0% holds the venue's expected income, and from the starting guarantee to just below there it doesn't. Rounding that up to the slider's last notch is only tested.
-- **A side's chance of a loss** is the share of the forecast's odds in which it's paid less than its costs, rounded up. **Its worst result** comes in one of those cases, and none is worse. The chance is 0% just when the worst result isn't a loss.
-- **A line is said to be crossed just when** it's set, and that side's figure is beyond it.
-- **A side loses more than it can afford just when** its costs, less what the contract pays it at that audience, are beyond its line, and the excess is exact to the penny. A deal crosses that line just when some case of the forecast has such an excess. That the settlement shows it, for the chosen deal and audience, is only tested.
-- **A line is left off a chart just when** it's more than twice as far below £0 as the foot. Otherwise the scale takes it in and loses none of its range, and is unchanged if the line already fits. That's in site/src/axis.stet. That the ticks are round, and that the line is drawn at its amount on the scale of the curves and dots, is only tested.
-- **A guarantee that's tried is in a stretch just when** its trade is accepted, and gives terms under which no case loses a side more than it can afford, and the exact odds of a loss are no more than it accepts. A stretch ends on guarantees that were tried, and two are always parted by one that doesn't suit. That the page searches from the right terms and figures, and draws the marks in the right place, is only tested.
-- **The guarantees that are tried** go from £0 by the least stride that takes at most 200 steps, and end at the last notch.
-- **The nearest guarantee that suits** is one that was tried, and the lower of two as near. There's none just when nothing suits. When its button shows is only tested.
-- **A link is the same whatever the red lines are,** and what's read from one has none. A plan that has opened a link has the sender's deals and its own red lines. Setting them changes nothing else in the plan. That the other edits leave them alone is only tested.
+- **Putting a trade back gives exactly its starting terms,** and leaves the other deals and their trades alone. Removing a cost takes its recovery out of the starting terms, and nothing else. That other edits to the run and the forecast leave them alone is only tested.
+- **An edit to a deal ends its trade just when it changes the terms,** and ends no other trade. No trade outlives its deal.
+- **The least guarantee at which a share of 0% is enough** is found to the penny, from the starting guarantee up. Rounding that up to the slider's last notch is only tested.
+
+### Red lines
+
+- **A line is said to be crossed just when** it's set, and that side's worst result or chance of a loss is beyond it.
+- **A side loses more than it can afford just when** its loss at that audience is beyond its line, and the excess is exact to the penny. A deal crosses that line just when this happens in one of the forecast's cases.
+- **A chart's scale leaves a line out just when** it's more than twice as far below £0 as the foot. Otherwise the scale takes it in and loses none of its range, and is unchanged if the line already fits (site/src/axis.stet). That the ticks are round, and that the line is drawn at its amount, is only tested.
+- **The search tries guarantees** from £0 to the slider's last notch, as close together as 200 steps allow.
+- **A guarantee that's tried is in a stretch just when** its trade is accepted and crosses no red line. A stretch ends on guarantees that were tried, and two stretches are always parted by one that doesn't suit.
+- **The guarantee to go to** is the nearest that was tried and suits, or the lower of two as near. There's none just when nothing that was tried suits. When its button shows is only tested.
+- **A link is the same whatever your red lines are,** and opening one keeps yours. That it gives the other side the run, the forecast and the deals that you sent is only tested.
+- **Setting a red line changes nothing else in the plan.** That other edits leave the lines alone is only tested.
 
 ## What's checked as it runs
 
