@@ -35,3 +35,30 @@ README.md names each of these gaps, so none is counted as a bug.
 - The figures in the ticket's six cases, and the line's words on screens from 320 to 1,100 pixels wide. They covered no other words, though on one random plan they covered the break-even dot.
 - Odd and huge numbers in fields, double clicks, Undo by keyboard, sorting the comparison, and a half-typed figure before another button, a drag of a term, or a change in another tab.
 - Opening a link or starting over and then undoing it, damaged links, a save that's cut short, storage that's full or blocked, crossing the limit of 100,000 tickets, and printing to PDF with red lines set.
+
+## 2027-01-08, at 69a19cd
+
+No new bug. This review looked where the one above didn't, on the built site in Chromium, with touch emulated.
+
+**The bug above is still there,** and its first case gives the same terms. Whoever fixes it should try two milder cases too. Type 500 in Tickets sold and press the Audience slider's track, or type 5000 by the trade slider and press its track. Each time the press is lost and the typed figure wins, though the terms are sound.
+
+### For the owner to decide
+
+Each begins from the sample. None is counted as a bug, since no rule forbids it and the page shows what it did.
+
+1. **Scrolling on a phone can change the audience, or the deal.** These were 360 pixels wide. Should a swipe up or down only scroll?
+   - Enter 300 tickets, where the company owes £3,611.30. Scroll with a swipe that starts three quarters of the way across its chart. The settlement is now for 2,160 tickets, with no debt, and Undo doesn't cover the audience. The charts lie just above the settlement, so this is easy to do.
+   - A swipe that started on the trade slider saved "Venue’s offer" as £2,250 at 46.28%, which Put it back mends. One on Best case saved a forecast of 2%, 2% and 2%, which only Undo mends. Chromium does this to any plain slider.
+2. **Overshooting a forecast's slider loses the other cases.** Drag Worst case up to 94% and back in one drag, and Likeliest stays at 94%, where it was 60%. Every trade and risk rests on it. Undo mends it until a reload. Should the cases that were pushed come back within a drag?
+3. **A figure that's written the continental way can be out by a thousand times.** A guarantee of "7.500" is saved as £7.50, and the chance of a debt falls to 0%. A red line of "9.000" is £9, "1.000" seats is 1, and a price of "0,500" is £500. The field shows what was saved, but there's no warning, though "12,50" and "7.125" are refused. Should a third decimal always be refused?
+4. **Looking through a fee's bases loses its figure.** On Box office commission's list, press Down twice and Up twice. It's "of the takings" again, but at 3%, where it was 4.8%.
+
+### What else was tried, with nothing found
+
+- About 1,500 random steps by mouse and keyboard, with odd names, Undo and Redo. At 376 points, the page's words, fields, curves and marks agreed with those of a fresh page that had loaded the saved plan.
+- Leaving the page and coming Back, with and without the browser's cache of it, and with a save from another tab in between. A frozen tab, and restarting the browser during a trade.
+- A second link while the first is asking, Back after opening one, and links that are percent-encoded, have a query, are nested 100,000 deep or name a later version.
+- Undo while a term is lifted or dragged, or a menu is open, and the limit of 200 steps. Adding deals, steps, prices, discounts and costs up to their limits, and reloading.
+- A half-typed figure or name before a tap on a tab or a button, and a drag that ends outside a chart.
+- One free seat, and 100,000 tickets with billions in fees. Printing from dark mode with a red line set, and printing long unbroken names, which overhang their panel but lose no figure.
+- The search with its script missing, and through 40 quick changes to the forecast. In a separate model of the trade's search, none of 29,000 random deals needed over 400 tries for a trade.
