@@ -1,0 +1,101 @@
+// The sliders and the charts, under a browser's own mouse and touch input.
+import test_tabs { BrowserTab, css, open_blank_tab, role }
+
+with test_tabs
+
+table Control   | selector: Str {
+  trade         | "#trade-slider"
+  company_chart | ".chart-company .plot"
+  venue_chart   | ".chart-venue .plot"
+  audience      | "input[aria-label='Audience']"
+  worst         | "input[aria-label='Worst case']"
+  likeliest     | "input[aria-label='Likeliest']"
+  best          | "input[aria-label='Best case']"
+}
+
+type Gesture = press | drag | tap | finger_drag
+
+// The point that's this fraction of the way along a control.
+fn point_on(tab: BrowserTab, control: Control, along: F64) -> (F64, F64) {
+  box = tab.bounding_box(css(control.selector))
+  (box.width * along, box.height / 2.0)
+}
+
+// A drag ends 40 pixels to the left of where it began.
+fn perform(tab: BrowserTab, gesture: Gesture, control: Control, along: F64) {
+  (target, (x, y)) = (css(control.selector), point_on(tab, control, along))
+  if gesture is :press | :drag {
+    tab.point_at(target, x, y)
+    tab.pointer_down()
+    if gesture == :drag { tab.point_at(target, x - 40.0, y) }
+    tab.pointer_up()
+  } else {
+    tab.finger_down(target, x, y)
+    if gesture == :finger_drag { tab.finger_move(target, x - 40.0, y) }
+    tab.finger_up()
+  }
+}
+
+fn open_sample(phone_width: Int? = none) -> BrowserTab {
+  tab = open_blank_tab()
+  if phone_width is not none { tab.add_touch_screen() }
+  tab.resize(phone_width else 1400, 800)
+  tab.visit("/")
+  tab
+}
+
+const term_fields = [
+  "Box office commission",
+  "Guaranteed minimum",
+  "First percentage",
+  "Step 1 percentage",
+]
+
+fn terms_shown(tab: BrowserTab) -> Text {
+  term_fields.map(field => tab.value(role(:field, field))).join(" ")
+}
+
+test "a term that's typed without Enter is traded from, and put back" {
+  set_time_limit(2m)
+  (field, typed, traded, start) = each(
+    ("Guaranteed minimum", "6000", "4.8 3,650 43.25 33.25", "4.8 6,000 40 30"),
+    ("First percentage", "35", "4.8 3,650 43.2 38.2", "4.8 7,000 35 30"),
+    ("Box office commission", "5", "5 3,850 45.84 35.84", "5 7,000 40 30"),
+  )
+  tab = open_sample()
+  tab.type(role(:field, field), typed)
+  perform(tab, :press, :trade, 0.5)
+  expect terms_shown(tab) == traded
+  tab.click("Put it back")
+  expect terms_shown(tab) == start
+}
+
+test "a press that becomes a drag, and a finger, trade from the typed term too" {
+  set_time_limit(2m)
+  gesture: Gesture = each(:press, :drag, :tap, :finger_drag)
+  tab = open_sample(phone_width: if gesture is :press | :drag { none } else { 390 })
+  tab.type("Guaranteed minimum", "6000")
+  perform(tab, gesture, :trade, 0.5)
+  expect tab.has_text(css(".verdict"), "against £8,404.58 with £6,000 guaranteed")
+  if gesture == :press { expect tab.has_text(css(".verdict"), "holds: £8,406.08,") }
+  tab.click("Put it back")
+  expect terms_shown(tab) == "4.8 6,000 40 30"
+}
+
+test "a press on the slider comes after a guarantee that's typed beside it" {
+  tab = open_sample()
+  tab.type("Guarantee to trade", "5000")
+  perform(tab, :press, :trade, 0.5)
+  expect terms_shown(tab) == "4.8 3,850 45.8 35.8"
+  tab.click("Put it back")
+  expect terms_shown(tab) == "4.8 7,000 40 30"
+}
+
+test "an audience that's pressed comes after one that's typed, and stays" {
+  set_time_limit(2m)
+  tab = open_sample()
+  tab.type(role(:field, "Tickets sold"), "500")
+  perform(tab, :press, each(:audience, :company_chart, :venue_chart), 0.75)
+  tab.click(css("h1"))
+  expect tab.has_text(css(".statement hgroup"), "· 75% full")
+}
