@@ -1,5 +1,8 @@
 // The sliders and the charts, under a browser's own mouse and touch input.
+import json
+import random
 import test_tabs { BrowserTab, css, open_blank_tab, role }
+import ./sample { sample_plan }
 
 with test_tabs
 
@@ -39,7 +42,7 @@ fn perform(tab: BrowserTab, gesture: Gesture, control: Control, along: F64) {
 fn open_sample(phone_width: Int? = none) -> BrowserTab {
   tab = open_blank_tab()
   if phone_width is not none { tab.add_touch_screen() }
-  tab.resize(phone_width else 1400, 800)
+  tab.resize(phone_width else 1400, if phone_width is none { 1400 } else { 800 })
   tab.visit("/")
   tab
 }
@@ -98,4 +101,89 @@ test "an audience that's pressed comes after one that's typed, and stays" {
   perform(tab, :press, each(:audience, :company_chart, :venue_chart), 0.75)
   tab.click(css("h1"))
   expect tab.has_text(css(".statement hgroup"), "· 75% full")
+}
+
+// All that a gesture could change: the saved plan, with any trade's starting terms, and the
+// audience.
+fn state_of(tab: BrowserTab) -> (Text?, List<Text>) {
+  (tab.stored(:local, "plan"), tab.texts(css(".statement hgroup p")))
+}
+
+test "the tests here know of every slider and chart" {
+  tab = open_sample()
+  part = each("Terms", "House", "Costs", "Forecast", "Red lines")
+  tab.click(role(:tab, part))
+  expect tab.count(css("input[type=range], .plot"))
+    == Control.all.sum(it => tab.count(css(it.selector)))
+}
+
+data Typing { part: Text, field: Text, text: Text }
+
+// There's each kind of field, and a figure that's refused. The last two show beside any part.
+const typings = [
+  Typing { part: "Terms", field: "Guaranteed minimum", text: "6000" },
+  Typing { part: "Terms", field: "Guaranteed minimum", text: "lots" },
+  Typing { part: "Terms", field: "First percentage", text: "35" },
+  Typing { part: "Terms", field: "Step 1 threshold", text: "15000" },
+  Typing { part: "Terms", field: "The deal’s name", text: "Mine" },
+  Typing { part: "House", field: "Seats", text: "200" },
+  Typing { part: "Costs", field: "Technician", text: "3000" },
+  Typing { part: "Red lines", field: "Most the company can afford to lose", text: "9000" },
+  Typing { part: "Forecast", field: "Guarantee to trade", text: "5000" },
+  Typing { part: "Forecast", field: "Tickets sold", text: "500" },
+]
+
+fn start_again(tab: BrowserTab, part: Str) {
+  tab.store(:local, "plan", json.encode(sample_plan))
+  tab.reload()
+  tab.click(role(:tab, part))
+}
+
+fn expect_as_after_enter(
+  tab: BrowserTab,
+  typing: Typing,
+  gesture: Gesture,
+  control: Control,
+  along: F64,
+) {
+  var results = List<(Text?, List<Text>)>()
+  for has_enter in [true, false] {
+    start_again(tab, typing.part)
+    tab.type(role(:field, typing.field), typing.text)
+    if has_enter { tab.press("enter") }
+    perform(tab, gesture, control, along)
+    results.push(state_of(tab))
+  }
+
+  expect results[1] == results[0]
+
+  // Nothing is left in the field, to be saved later.
+  tab.click(css("h1"))
+  expect state_of(tab) == results[0]
+}
+
+test "any gesture on any control does what it would have after Enter" {
+  set_time_limit(5m)
+  (tab, gesture) = (open_sample(), each(Gesture.all))
+  var dice = random.new(Int(gesture))
+  for control in Control.all {
+    choices = if control is :worst | :likeliest | :best { typings[8..] } else { typings[..] }
+    along = F64(20 + dice.below(70)) / 100.0
+    expect_as_after_enter(tab, choices[dice.below(choices.size)], gesture, control, along)
+  }
+}
+
+test "so it does whatever was typed" {
+  set_time_limit(5m)
+  (tab, gesture) = (open_sample(), each(Gesture.press, Gesture.tap))
+  for typing in typings { expect_as_after_enter(tab, typing, gesture, :trade, 0.3) }
+}
+
+test "so it does on a thumb that the typed figure moves away" {
+  set_time_limit(5m)
+  tab = open_sample()
+  for gesture in Gesture.all {
+    expect_as_after_enter(tab, typings[8], gesture, :trade, 0.89)
+    expect_as_after_enter(tab, typings[9], gesture, :audience, 0.6)
+  }
 }
