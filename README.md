@@ -18,7 +18,7 @@ It opens on a made-up sample. Change that, or choose **Start over**.
 4. Watch each side's risk under the slider. Enter what each can live with under **Red lines**, and the slider marks the guarantees that suit both. The charts and the settlement show where a side loses more than it can afford.
 5. Compare up to six deals on the charts, and press any point for its settlement.
 
-Changes are saved in the browser as you go, and a typed figure when you press Enter or leave its field. The last 200 can be undone, until you reload or make a change in another tab. A tab that has missed another's save catches up, and asks you to make your change again. **Copy link** puts the plan in a link, with both sides' costs and without your red lines.
+Changes are saved in the browser as you go, and a typed figure when you press Enter, leave its field, or press, drag or tap a slider or a chart. The figure counts first, just as after Enter. The last 200 can be undone, until you reload or make a change in another tab. A tab that has missed another's save catches up, and asks you to make your change again. **Copy link** puts the plan in a link, with both sides' costs and without your red lines.
 
 ## A trade
 
@@ -81,7 +81,7 @@ The brief leaves these open, so check them against your contract.
 
 The proofs are about the sums, which are in site/src/rules unless another file is named. There contract.stet, expectation.stet and bargain.stet restate "How it reads a deal", and the code is proved to agree with them. Three gaps apply throughout:
 
-- **The page is only tested.** No proof says that it passes on what you entered, or shows the answers correctly. REVIEWS.md has a case where a typed term and a move of the slider get mixed up.
+- **The page is only tested.** No proof says that it passes on what you entered, or shows the answers correctly.
 - **A forecast's cases are its whole percentages of the house.** Expected income, risk, crossed lines and what suits leave out the audiences between them, which may do worse.
 - **A proof says that an answer is right, and not that there will be one.** That the sums don't overflow is proved for a sellout, and only tested for the rest.
 

@@ -33,8 +33,14 @@ fn perform(tab: BrowserTab, gesture: Gesture, control: Control, along: F64) {
     if gesture == :drag { tab.point_at(target, x - 40.0, y) }
     tab.pointer_up()
   } else {
+    tab.hover(target)
+    top = tab.bounding_box(target).y
     tab.finger_down(target, x, y)
-    if gesture == :finger_drag { tab.finger_move(target, x - 40.0, y) }
+    if gesture == :finger_drag {
+      // The finger stays level, even if the control has moved under it.
+      tab.finger_move(target, x - 40.0, y + top - tab.bounding_box(target).y)
+    }
+
     tab.finger_up()
   }
 }

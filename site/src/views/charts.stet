@@ -12,6 +12,7 @@ import ../rules/money { Amount, Pounds }
 import ../rules/plan { Deal, DealId }
 import ../rules/run { Run, Sales, Side }
 import ../rules/settlement { outcome }
+import ./inputs { finish_typing }
 
 // `profits` has one for each percentage of the seats, from 0 to 100.
 data Curve { deal: DealId, profits: List<Pounds> }
@@ -150,6 +151,7 @@ view Plot(label: Str, children: view()) {
     role="img"
     aria-label={label}
     on.pointerdown={
+      finish_typing()
       @is_dragging = event.button == 0
       if @is_dragging { pick(event) }
     }

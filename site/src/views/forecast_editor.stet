@@ -3,6 +3,7 @@ import ../desk
 import ../numbers { about, ticket_count }
 import ../rules/forecast { Forecast }
 import ../rules/run { Fullness, Side }
+import ./sliders { Slider }
 
 pub view ForecastEditor() {
   live guess = desk.current.forecast
@@ -44,13 +45,6 @@ view Case(label: Str, fullness: Fullness, on.slide: Fullness) {
         "{fullness}% full · {ticket_count(desk.sellout.tickets_at(fullness))}"
       </span>
     </span>
-    <input
-      type="range"
-      min="0"
-      max="100"
-      aria-label={label}
-      value={fullness}
-      on.input={on.slide(value)}
-    />
+    <Slider aria-label={label} at={fullness} most={100} on.slide={on.slide(value)}/>
   </label>
 }

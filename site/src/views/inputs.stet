@@ -1,5 +1,6 @@
 // The editors' fields. Each reports a value when it's left or Enter is pressed. One that's given
 // something it can't take says why, and goes back to what it held.
+import browser
 import icons { Icon }
 import widgets/toasts
 import ../numbers { Measure, percent, pounds, read_hundredths }
@@ -8,6 +9,12 @@ import ../rules/risk { Chance }
 import ../rules/run { Name }
 
 pub fn refuse(reason: Str) { toasts.show(reason, kind: :error) }
+
+// Has the field that's being typed in report its value. Stet does that before a mouse's
+// `on.pointerdown`, but not before a finger's.
+pub fn finish_typing() {
+  if document.query_selector("input:focus:not([type=range])") is some(field) { field.blur() }
+}
 
 pub view MoneyField(label: Str, amount: Pounds, most: Pounds = max_amount, on.set: Pounds) {
   fn enter(typed: Str) {

@@ -31,5 +31,5 @@ dd { margin: 0; font: 700 1.4rem/1.3 var(--font-heading) }
 }
 
 @media print {
-  .controls, input { display: none }
+  .controls, .statement > :global(input) { display: none }
 }

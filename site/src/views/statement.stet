@@ -7,6 +7,7 @@ import ../rules/money { Pounds }
 import ../rules/run { Side }
 import ../rules/settlement { settle }
 import ./inputs { CountField }
+import ./sliders { Slider }
 import ./statement_lines { StatementLines }
 
 pub view Statement() {
@@ -33,14 +34,12 @@ pub view Statement() {
         <button class="ghost" on.click={Window.print()}><Icon name={icons.printer}/>"Print"</button>
       </div>
     </header>
-    <input
-      type="range"
+    <Slider
       aria-label="Audience"
       aria-valuetext={ticket_count(desk.audience)}
-      min="0"
-      max={desk.sellout.tickets}
-      value={desk.audience}
-      on.input={desk.pick_audience(value)}
+      most={desk.sellout.tickets}
+      at={desk.audience}
+      on.slide={desk.pick_audience(value)}
     />
     <Shares closing={@settlement.closing} takings={desk.sales.takings}/>
     if @settlement.closing.debt() > 0 { <Debt closing={@settlement.closing}/> }

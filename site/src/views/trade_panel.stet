@@ -9,6 +9,7 @@ import ../wording { describe_steps }
 import ./inputs { MoneyField }
 import ./risk_figures { RiskFigures }
 import ./room_for_deal { Marks, RoomForDeal }
+import ./sliders { Slider }
 
 fn expected(terms: [Term]) -> Pounds { desk.forecast.expected_income(terms, desk.run, :venue) }
 
@@ -61,16 +62,14 @@ view Seesaw(guarantee: Amount, scale: Scale) {
       <MoneyField label="Guarantee to trade" amount={guarantee} on.set={haggling.offer(value)}/>
     </label>
     <div class="beam">
-      <input
+      <Slider
         id="trade-slider"
-        type="range"
         aria-label="Guarantee against percentage"
         aria-valuetext="{pounds(guarantee)} and {percent(scale.rate)}"
-        min="0"
-        max={haggling.notches.last()}
+        most={haggling.notches.last()}
         step={haggling.notches.size}
-        value={guarantee.to_int(:down)}
-        on.input={haggling.offer(Pounds(value))}
+        at={guarantee.to_int(:down)}
+        on.slide={haggling.offer(Pounds(value))}
       />
       <Marks/>
       <small>"← Venue’s risk"</small>
