@@ -1,7 +1,7 @@
 // The sliders and the charts, under a browser's own mouse and touch input.
 import json
 import random
-import test_tabs { BrowserTab, css, open_blank_tab, role }
+import test_tabs { BrowserTab, css, open_blank_tab, role, wait }
 import ./page_helpers { enter }
 import ./sample { sample_plan }
 
@@ -278,4 +278,74 @@ test "a tap and a sideways drag move each of them, even after a swipe" {
   // The controls are 220 to 290 pixels wide, so 40 pixels is 14% to 18% of one.
   perform(tab, :finger_drag, control, 0.5)
   expect 31 <= position_of(tab, control) <= 36
+}
+
+test "no swipe changes anything, whatever it starts on, and a half-typed figure goes on waiting" {
+  set_time_limit(5m)
+  (tab, part) =
+    (open_sample(phone_width: 360), each("Terms", "House", "Costs", "Forecast", "Red lines"))
+
+  // The whole page is on this screen, so each thing stays where it was measured.
+  tab.resize(360, 5000)
+  tab.click(role(:tab, part))
+  enter(tab, "Guarantee to trade", "5000")
+  tab.type(role(:field, "Tickets sold"), "300")
+  before = state_of(tab)
+  within = if part == "Terms" { ".app" } else { ".editor-body" }
+  for at, box in tab.bounding_boxes(css("{within} :is(button, input, select, .plot)")) {
+    (x, y) = (box.x + box.width / 2.0, box.y + box.height / 2.0)
+    tab.finger_down(css("html"), x, y)
+    tab.finger_move(css("html"), x, y + if at % 2 == 0 { 150.0 } else { -min(y, 150.0) })
+    tab.finger_up()
+    expect state_of(tab) == before
+  }
+
+  expect tab.value(role(:field, "Tickets sold")) == "300"
+}
+
+// A thumb wobbles as it lands, swipes at a slant, or turns sideways once the page is moving.
+const crooked_swipes: List<List<(F64, F64)>> = [
+  [(6.0, 1.0), (6.0, -150.0)],
+  [(-60.0, 100.0)],
+  [(0.0, -60.0), (90.0, -70.0)],
+]
+
+test "nor does a crooked swipe, or a touch that's interrupted" {
+  set_time_limit(5m)
+  (tab, control) = (open_sample(phone_width: 360), each(Control.all))
+  tab.click(role(:tab, "Forecast"))
+  before = state_of(tab)
+  (target, (x, y)) = (css(control.selector), point_on(tab, control, 0.4))
+  for path in crooked_swipes {
+    expect swipe(tab, target, (x, y), path).abs() > 20.0
+    expect state_of(tab) == before
+  }
+
+  tab.finger_down(target, x, y)
+  tab.cancel_touch()
+  expect state_of(tab) == before and forecast_shown(tab) == "10 60 95"
+}
+
+test "the keys move a slider after a swipe from it" {
+  tab = open_sample(phone_width: 360)
+  _ = swipe_up(tab, :trade, 0.3)
+  tab.press_in(css(Control.trade.selector), "left")
+  expect tab.value("Guaranteed minimum") == "6,950"
+}
+
+test "a finger moves a term by resting on its handle first, or by tapping it and then a place" {
+  set_time_limit(2m)
+  (tab, handle) = (open_sample(phone_width: 360), "Move Box office commission")
+  tab.resize(360, 5000)
+  if each(true, false) {
+    tab.finger_down(handle, 16.0, 16.0)
+    wait(1s)
+    tab.finger_move("Move Guarantee", 16.0, 40.0)
+    tab.finger_up()
+  } else {
+    tab.tap(handle)
+    tab.tap("Move Guarantee")
+  }
+
+  expect tab.texts(css(".term h3"))[..2] == ["1. Guarantee", "2. Box office commission"]
 }
