@@ -20,6 +20,12 @@ It opens on a made-up sample. Change that, or choose **Start over**.
 
 Changes are saved in the browser as you go, and a typed figure when you press Enter, leave its field, or press, drag or tap a slider or a chart. The figure counts first, just as after Enter. The last 200 can be undone, until you reload or make a change in another tab. A tab that has missed another's save catches up, and asks you to make your change again. **Copy link** puts the plan in a link, with both sides' costs and without your red lines.
 
+## Typing, pressing and swiping
+
+- **A swipe up or down only scrolls,** wherever it starts, and a half-typed figure goes on waiting. Nor does a touch that stops the page gliding change anything.
+- A slider or a chart follows a finger that taps it, when it lifts, or that goes more than 10 pixels, and further sideways than up or down.
+- To move a term with a finger, hold its handle for a moment and then drag it, or tap the handle and then the term's new place.
+
 ## A trade
 
 - The slider changes the deal, and the terms that it began from are saved with it. While the trade lasts, **Put it back** gives exactly those terms, less the recovery of any cost that has been removed.

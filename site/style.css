@@ -122,6 +122,7 @@ input[type="range"] { width: 100% }
 .total { padding-right: 0.55rem; font-size: 0.95rem; font-weight: 700; color: var(--foreground) }
 
 .terms > li { gap: 0; padding: 0; background: var(--paper) }
+.terms .sortable-handle { touch-action: pan-y }
 
 .term {
   flex: 1;

@@ -12,7 +12,7 @@ import ../rules/money { Amount, Pounds }
 import ../rules/plan { Deal, DealId }
 import ../rules/run { Run, Sales, Side }
 import ../rules/settlement { outcome }
-import ./inputs { finish_typing }
+import ./pressing
 
 // `profits` has one for each percentage of the seats, from 0 to 100.
 data Curve { deal: DealId, profits: List<Pounds> }
@@ -139,7 +139,7 @@ view Drawing(
 }
 
 view Plot(label: Str, children: view()) {
-  var is_dragging = false
+  live press = pressing.press(on.tap: pick(value))
 
   fn pick(event: PointerEvent) {
     capacity = desk.sellout.tickets
@@ -151,13 +151,21 @@ view Plot(label: Str, children: view()) {
     role="img"
     aria-label={label}
     on.pointerdown={
-      finish_typing()
-      @is_dragging = event.button == 0
-      if @is_dragging { pick(event) }
+      @press.pointer_down(event)
+      if @press.is_pressing { pick(event) }
     }
-    on.pointermove={if @is_dragging { pick(event) }}
-    on.pointerup={@is_dragging = false}
-    on.pointercancel={@is_dragging = false}
+    on.pointermove={
+      @press.pointer_move(event)
+      if @press.is_pressing { pick(event) }
+    }
+    on.pointerup={
+      // A typed audience is saved after a finger's first move, which may be its only one.
+      if @press.is_pressing { pick(event) }
+      @press.pointer_up(event)
+    }
+    on.lostpointercapture={@press.after_pointer_up()}
+    on.pointercancel={@press.pointer_cancel()}
+    on.touchstart={@press.touch_start(event.handle)}
   >
     children()
   </div>

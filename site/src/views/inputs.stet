@@ -10,8 +10,8 @@ import ../rules/run { Name }
 
 pub fn refuse(reason: Str) { toasts.show(reason, kind: :error) }
 
-// Has the field that's being typed in report its value. Stet does that before a mouse's
-// `on.pointerdown`, but not before a finger's.
+// Has the field that's being typed in report its value, once the running handler has ended. Stet
+// does that before a mouse's `on.pointerdown`, but not before a finger's.
 pub fn finish_typing() {
   if document.query_selector("input:focus:not([type=range])") is some(field) { field.blur() }
 }

@@ -1,5 +1,6 @@
-// The browser's own slider, which saves a half-typed figure before it moves.
-import ./inputs { finish_typing }
+// The browser's own slider, except that it saves a half-typed figure before it moves, and that a
+// finger has to tap it or drag it sideways. The browser's moves as soon as it's touched.
+import ./pressing
 
 // In pixels, as the look draws it.
 const thumb_width = 16.0
@@ -11,11 +12,15 @@ fn fraction_along(event: PointerEvent) -> F64 {
 
 // It goes from 0 to `most`, which is a whole number of steps.
 pub view Slider(at: Int, most: Int, step: Int = 1, on.slide: Int, ...input) {
-  // Whether there's a press that hasn't yet moved the thumb.
+  live press = pressing.press(on.tap: go_under(value))
+
+  // Whether the browser has yet to move the thumb for this press.
   var is_unanswered = false
 
-  fn notch_under(event: PointerEvent) -> Int {
-    (fraction_along(event) * F64(most / step)).round().to_int_clamped(0, most / step) * step
+  fn go_under(event: PointerEvent) {
+    steps = most / step
+    notch = (fraction_along(event) * F64(steps)).round().to_int_clamped(0, steps) * step
+    if notch != at { on.slide(notch) }
   }
 
   fn is_on_thumb(event: PointerEvent) -> Bool {
@@ -23,20 +28,10 @@ pub view Slider(at: Int, most: Int, step: Int = 1, on.slide: Int, ...input) {
     (fraction_along(event) - middle).abs() * (event.width - thumb_width) <= thumb_width / 2.0
   }
 
-  fn press(event: PointerEvent) {
-    finish_typing()
-    @is_unanswered = event.button == 0
-  }
-
-  fn slide(to: Int) {
-    @is_unanswered = false
-    on.slide(to)
-  }
-
-  // A typed figure can take the thumb from under a press, which the browser then makes nothing of.
   fn release(event: PointerEvent) {
-    if @is_unanswered and not is_on_thumb(event) { slide(notch_under(event)) }
-    @is_unanswered = false
+    // The browser makes nothing of a press on a thumb that a typed figure has just moved away.
+    if @press.is_pressing and @is_unanswered and not is_on_thumb(event) { go_under(event) }
+    @press.pointer_up(event)
   }
 
   <input
@@ -45,9 +40,23 @@ pub view Slider(at: Int, most: Int, step: Int = 1, on.slide: Int, ...input) {
     max={most}
     step={step}
     value={at}
-    on.pointerdown={press(event)}
-    on.input={slide(value)}
+    on.input={
+      if not @press.may_be_scrolling {
+        @is_unanswered = false
+        on.slide(value)
+      }
+    }
+    on.pointerdown={
+      @is_unanswered = true
+      @press.pointer_down(event)
+    }
+    on.pointermove={@press.pointer_move(event)}
     on.pointerup={release(event)}
+    on.lostpointercapture={@press.after_pointer_up()}
+    on.pointercancel={@press.pointer_cancel()}
+    on.touchstart={@press.touch_start(event.handle)}
+    on.touchend={@press.touch_end()}
+    on.touchcancel={@press.touch_end()}
     ...
   />
 }

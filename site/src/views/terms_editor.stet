@@ -1,4 +1,5 @@
 // The chosen deal's stack of terms, which can be added to and put in any order.
+import browser
 import icons { Icon }
 import extra/sortable { Sortable }
 import widgets/menus
@@ -14,7 +15,7 @@ import ./inputs { RemoveButton }
 pub view TermsEditor() {
   <DealHeading/>
   <p class="hint">
-    "The takings go in at the top. Each term is paid in turn, and the company gets what’s left. Drag a handle to change the order."
+    "The takings go in at the top. Each term is paid in turn, and the company gets what’s left. Drag a handle to change the order. With a finger, hold it for a moment first."
   </p>
   if desk.deal.terms.is_empty() {
     <p class="summary">"There are no terms yet, so the company keeps everything."</p>
@@ -27,11 +28,26 @@ pub view TermsEditor() {
       name={term => title_of(term.clause, desk.run)}
       by_handle_only
       on.move={reorder(value)}
+      on.mount={let_swipes_scroll(element)}
     >
       view row(term) { <TermCard term={term}/> }
     </Sortable>
   }
   <AddTermMenu/>
+}
+
+const rest = 400ms
+var touched_at = Clock.monotonic()
+
+// The list stops a finger on a handle from scrolling, by cancelling its moves. So it isn't told of
+// those until the finger has rested, and a swipe is left to the browser, which calls off the drag.
+fn let_swipes_scroll(list: HTMLElement) {
+  list.on_touchstart(_ => @touched_at = Clock.monotonic(), passive: true)
+  list.on_touchmove(
+    event => if Clock.monotonic() - @touched_at < rest { event.stop_propagation() },
+    capture: true,
+    passive: true,
+  )
 }
 
 fn reorder(move: sortable.Move<Id>) {
