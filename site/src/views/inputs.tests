@@ -1,4 +1,4 @@
-import test_tabs { css, role }
+import test_tabs { css, open_tab, role }
 import ../page_helpers { enter, offer, open_deal }
 
 with test_tabs
@@ -12,4 +12,41 @@ test "each kind of field takes a bare number or its own unit, and says so of any
   is_taken = typed == "7" or typed == own
   expect tab.value(role(:field, field)) == if is_taken { "7" } else { before }
   expect tab.has_text(css("body"), "{field} has to be") != is_taken
+}
+
+test "a figure that could be read a thousand times too small or too large is refused" {
+  money = "has to be in pounds and pence, from £0 to £10,000,000."
+  (part, field, typed, reason) = each(
+    ("Terms", "Guaranteed minimum", "7.500", money),
+    ("Terms", "Guaranteed minimum", "7500.000", money),
+    ("Terms", "Guaranteed minimum", "0,500", money),
+    ("Terms", "Guaranteed minimum", ",500", money),
+    ("Terms", "Guaranteed minimum", "7500,000", money),
+    ("House", "Seats", "1.000", "has to be a whole number from 1 to"),
+    ("Terms", "Box office commission", "4.800", "has to be from 0% to 100%, with at most two"),
+    ("Red lines", "Most the company can afford to lose", "9.000", "has to be blank, or in pounds"),
+    ("Red lines", "Highest chance of a loss for the venue", "5.000", "has to be blank, or a whole"),
+  )
+  tab = open_tab("/")
+  tab.click(role(:tab, part))
+  before = tab.value(role(:field, field))
+  enter(tab, field, typed)
+  expect tab.has_text(css("body"), "{field} {reason}")
+  expect tab.value(role(:field, field)) == before and tab.is_disabled("Undo")
+}
+
+test "one that reads plainly is saved" {
+  (typed, saved) = each(
+    ("7,500", "7,500"),
+    ("£7,500.00", "7,500"),
+    ("7500", "7,500"),
+    ("7.5", "7.50"),
+    ("7.50", "7.50"),
+    (".5", "0.50"),
+    ("1,000,000", "1,000,000"),
+  )
+  tab = open_tab("/")
+  enter(tab, "Guaranteed minimum", typed)
+  tab.reload()
+  expect tab.value("Guaranteed minimum") == saved
 }
