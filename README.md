@@ -22,6 +22,8 @@ Changes are saved in the browser as you go, and a typed figure when you press En
 
 ## Typing, pressing and swiping
 
+- **A number is saved as it plainly reads, or refused,** in every number field. It may have at most two decimals, so a third is refused even if it's a zero, as in 7.500. Commas are taken only where the first group has one to three digits and doesn't begin with 0, and each later group has three. So 7,500 is taken, and 0,500 and 7500,000 aren't.
+- A fee's figure starts afresh when its basis changes to another kind: at 3%, £0.25 a ticket or £100 for the run. A rate carries over only between "of the takings" and "of what’s left".
 - **A swipe up or down only scrolls,** wherever it starts, and a half-typed figure goes on waiting. Nor does a touch that stops the page gliding change anything.
 - A slider or a chart follows a finger that taps it, when it lifts, or that goes more than 10 pixels, and further sideways than up or down.
 - To move a term with a finger, hold its handle for a moment and then drag it, or tap the handle and then the term's new place.

@@ -51,17 +51,32 @@ pub table Measure | prefix: Str | suffix: Str {
   count           | ""          | ""
 }
 
-// Reads a number as it's typed, such as "£4,500.50" or "12.5%", in hundredths. A comma has to mark
-// thousands, so that "12,50" is refused and isn't taken for 1,250.
+fn is_digits(text: Str) -> Bool { text.bytes.all(byte => byte.is_digit()) }
+
+// Commas have to mark thousands, so that "12,50" isn't taken for 1,250, or "0,500" for 500.
+fn has_plain_commas(whole: Str) -> Bool {
+  groups = whole.split(',').list()
+  if groups.size == 1 { return true }
+  1 <= groups[0].size <= 3
+    and not whole.starts_with("0")
+    and groups[1..].all(group => group.size == 3)
+}
+
+// Reads a number as it's typed, such as "£4,500.50" or "12.5%", in hundredths. Even a zero is
+// refused as a third decimal, since "7.500" is 7,500 in much of the world.
 pub fn read_hundredths(typed: Str, measure: Measure) -> Int? {
   text = typed.trim()
   rest = text.strip_prefix(measure.prefix) else text
   number = (rest.strip_suffix(measure.suffix) else rest).trim()
   (whole, fraction) = number.cut('.')
-  groups = whole.split(',').list()
-  if not number.bytes.any(byte => byte.is_digit()) or groups[1..].any(group => group.size != 3) {
+  (units, decimals) = (whole.replace(",", ""), fraction else "")
+  digits = "{units}{decimals}"
+  if digits.is_empty()
+      or not is_digits(digits)
+      or decimals.size > 2
+      or not has_plain_commas(whole) {
     return none
   }
 
-  Pounds.read("0{groups.join("")}.{(fraction else "").pad_end(2, '0')}")?.units
+  "{units}{decimals.pad_end(2, '0')}".to_int()
 }
