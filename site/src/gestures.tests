@@ -349,3 +349,67 @@ test "a finger moves a term by resting on its handle first, or by tapping it and
 
   expect tab.texts(css(".term h3"))[..2] == ["1. Guarantee", "2. Box office commission"]
 }
+
+// Presses a forecast's slider at a percentage, or carries on a drag to there.
+fn hold_at(
+  tab: BrowserTab,
+  control: Control,
+  percent: Int,
+  is_first: Bool = false,
+  by_finger: Bool = false,
+) {
+  (target, (width, y)) = (css(control.selector), point_on(tab, control, 1.0))
+  x = 8.0 + (width - 16.0) * F64(percent) / 100.0
+  if not by_finger {
+    tab.point_at(target, x, y)
+    if is_first { tab.pointer_down() }
+  } else if is_first {
+    tab.finger_down(target, x, y)
+  } else {
+    tab.finger_move(target, x, y)
+  }
+}
+
+// Returns the forecast that's shown at each stop after the first, and then lets go.
+fn drag_through(
+  tab: BrowserTab,
+  control: Control,
+  stops: [Int],
+  by_finger: Bool = false,
+) -> List<Text> {
+  hold_at(tab, control, stops[0], is_first: true, by_finger: by_finger)
+  var shown = List<Text>()
+  for stop in stops[1..] {
+    hold_at(tab, control, stop, by_finger: by_finger)
+    shown.push(forecast_shown(tab))
+  }
+
+  if by_finger { tab.finger_up() } else { tab.pointer_up() }
+  shown
+}
+
+fn open_forecast() -> BrowserTab {
+  tab = open_sample()
+  tab.click(role(:tab, "Forecast"))
+  tab
+}
+
+test "the cases that a drag has pushed come back with it, and one Undo takes it back" {
+  set_time_limit(2m)
+  tab = open_forecast()
+  expect drag_through(tab, :worst, [10, 98, 70, 40]) == ["98 98 98", "70 70 95", "40 60 95"]
+  expect tab.has_text(css(".summary"), "the venue can expect £9,252 ")
+  tab.click("Undo")
+  expect forecast_shown(tab) == "10 60 95"
+  expect drag_through(tab, :best, [95, 2, 95]) == ["2 2 2", "10 60 95"]
+  expect drag_through(tab, :worst, [10, 94, 10]) == ["94 94 95", "10 60 95"]
+  expect tab.has_text(css(".summary"), "the venue can expect £8,833 ")
+}
+
+test "letting go keeps what was pushed, and so does each key" {
+  tab = open_forecast()
+  _ = drag_through(tab, :worst, [10, 70])
+  expect drag_through(tab, :worst, [70, 10]) == ["10 70 95"]
+  for key in ["end", "home"] { tab.press_in("Worst case", key) }
+  expect forecast_shown(tab) == "0 100 100"
+}
