@@ -3,6 +3,7 @@ import json
 import random
 import test_tabs { BrowserTab, css, open_blank_tab, role, wait }
 import ./page_helpers { enter }
+import ./rules/forecast { Forecast }
 import ./sample { sample_plan }
 
 with test_tabs
@@ -412,4 +413,41 @@ test "letting go keeps what was pushed, and so does each key" {
   expect drag_through(tab, :worst, [70, 10]) == ["10 70 95"]
   for key in ["end", "home"] { tab.press_in("Worst case", key) }
   expect forecast_shown(tab) == "0 100 100"
+}
+
+const cases: List<Control> = [:worst, :likeliest, :best]
+
+test "in any drag, each other case is as near to where it began as the dragged one allows" {
+  set_time_limit(5m)
+  (tab, by_finger) = (open_forecast(), each(false, true))
+  var dice = random.new(if by_finger { 1 } else { 2 }), began: List<Int> = [10, 60, 95]
+  for turn in 0..9 {
+    // It starts anywhere on the track, and its first move is too far for a tap.
+    (dragged, first) = (turn % 3, dice.below(101))
+    stops = [first, (first + 50) % 101, dice.below(101), dice.below(101)]
+    expected = stops[1..].map(stop => List.filled_by(3, other => {
+      if other < dragged {
+        min(began[other], stop)
+      } else if other > dragged {
+        max(began[other], stop)
+      } else {
+        stop
+      }
+    }))
+
+    expect drag_through(tab, cases[dragged], stops, by_finger: by_finger)
+      == expected.map(it => "{it[0]} {it[1]} {it[2]}")
+    began = copy expected[2]
+  }
+}
+
+test "a drag doesn't bring back a case that another tab has changed meanwhile" {
+  tab = open_forecast()
+  hold_at(tab, :worst, 10, is_first: true)
+  hold_at(tab, :worst, 20)
+  var theirs = copy sample_plan
+  theirs.forecast = Forecast { worst: 20, likeliest: 50, best: 80 }
+  tab.store(:local, "plan", json.encode(theirs))
+  for percent in [90, 30] { hold_at(tab, :worst, percent) }
+  expect forecast_shown(tab) == "30 50 80"
 }
