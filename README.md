@@ -26,6 +26,7 @@ Changes are saved in the browser as you go, and a typed figure when you press En
 - A fee's figure starts afresh when its basis changes to another kind: at 3%, £0.25 a ticket or £100 for the run. A rate carries over only between "of the takings" and "of what’s left".
 - **A swipe up or down only scrolls,** wherever it starts, and a half-typed figure goes on waiting. Nor does a touch that stops the page gliding change anything.
 - A slider or a chart follows a finger that taps it, when it lifts, or that goes more than 10 pixels, and further sideways than up or down.
+- During one drag of a forecast's slider, each other case is where it was when the drag began, pushed only as far as the dragged case needs now. Letting go keeps what's shown, and so does each press of a key.
 - To move a term with a finger, hold its handle for a moment and then drag it, or tap the handle and then the term's new place.
 
 ## A trade

@@ -15,17 +15,13 @@ pub view ForecastEditor() {
   <p class="hint">
     "How full will the run be, on average? Expected income weighs every audience from the worst case to the best, and gives most weight to the likeliest."
   </p>
-  <Case
-    label="Worst case"
-    fullness={@guess.worst}
-    on.slide={save(@guess.with_worst(value), "worst")}
-  />
+  <Case label="Worst case" fullness={@guess.worst} moved={(from, to) => from.with_worst(to)}/>
   <Case
     label="Likeliest"
     fullness={@guess.likeliest}
-    on.slide={save(@guess.with_likeliest(value), "likeliest")}
+    moved={(from, to) => from.with_likeliest(to)}
   />
-  <Case label="Best case" fullness={@guess.best} on.slide={save(@guess.with_best(value), "best")}/>
+  <Case label="Best case" fullness={@guess.best} moved={(from, to) => from.with_best(to)}/>
   if desk.has_figures {
     <p class="summary">
       "Under this deal the venue can expect {expected(:venue)} and the company {expected(:company)}, before their own costs."
@@ -33,11 +29,17 @@ pub view ForecastEditor() {
   }
 }
 
-fn save(forecast: Forecast, slider: Text) {
-  desk.change(plan => plan.forecast = forecast, slider: slider)
-}
+view Case(label: Str, fullness: Fullness, moved: fn(Forecast, Fullness) -> Forecast) {
+  // Each move of a drag is made from here, so the cases that it has pushed come back with it.
+  var start = desk.forecast
 
-view Case(label: Str, fullness: Fullness, on.slide: Fullness) {
+  fn slide(to: Fullness) {
+    // Undo, or another tab, may have changed the forecast since the last move.
+    if moved(@start, fullness) != desk.forecast { @start = desk.forecast }
+    next = moved(@start, to)
+    desk.change(plan => plan.forecast = next, slider: label)
+  }
+
   <label>
     <span class="row">
       {label}
@@ -45,6 +47,12 @@ view Case(label: Str, fullness: Fullness, on.slide: Fullness) {
         "{fullness}% full · {ticket_count(desk.sellout.tickets_at(fullness))}"
       </span>
     </span>
-    <Slider aria-label={label} at={fullness} most={100} on.slide={on.slide(value)}/>
+    <Slider
+      aria-label={label}
+      at={fullness}
+      most={100}
+      on.begin={@start = desk.forecast}
+      on.slide={slide(value)}
+    />
   </label>
 }

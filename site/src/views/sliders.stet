@@ -10,17 +10,24 @@ fn fraction_along(event: PointerEvent) -> F64 {
   (event.x - thumb_width / 2.0) / (event.width - thumb_width)
 }
 
-// It goes from 0 to `most`, which is a whole number of steps.
-pub view Slider(at: Int, most: Int, step: Int = 1, on.slide: Int, ...input) {
+// It goes from 0 to `most`, which is a whole number of steps. `on.begin` comes before each
+// `on.slide` that isn't carrying on a drag.
+pub view Slider(at: Int, most: Int, step: Int = 1, on.begin, on.slide: Int, ...input) {
   live press = pressing.press(on.tap: go_under(value))
 
-  // Whether the browser has yet to move the thumb for this press.
+  // Whether this press has yet to move the thumb.
   var is_unanswered = false
+
+  fn slide(to: Int) {
+    if @is_unanswered or not @press.is_pressing { on.begin() }
+    @is_unanswered = false
+    on.slide(to)
+  }
 
   fn go_under(event: PointerEvent) {
     steps = most / step
     notch = (fraction_along(event) * F64(steps)).round().to_int_clamped(0, steps) * step
-    if notch != at { on.slide(notch) }
+    if notch != at { slide(notch) }
   }
 
   fn is_on_thumb(event: PointerEvent) -> Bool {
@@ -40,12 +47,7 @@ pub view Slider(at: Int, most: Int, step: Int = 1, on.slide: Int, ...input) {
     max={most}
     step={step}
     value={at}
-    on.input={
-      if not @press.may_be_scrolling {
-        @is_unanswered = false
-        on.slide(value)
-      }
-    }
+    on.input={if not @press.may_be_scrolling { slide(value) }}
     on.pointerdown={
       @is_unanswered = true
       @press.pointer_down(event)
