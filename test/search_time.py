@@ -3,19 +3,7 @@
 
 A page test has no real worker, so only this shows that the search is off the page's thread.
 """
-import fcntl
-import functools
-import http.server
-import itertools
-import json
-import os
-import shutil
-import signal
-import subprocess
-import sys
-import tempfile
-import threading
-import time
+from chromium import open_site
 
 
 def slowest_plan():
@@ -63,91 +51,17 @@ SEARCH = """(async () => {
 })()"""
 
 
-class Tab:
-    """A tab of a headless Chromium, which takes commands on descriptor 3 and answers on 4."""
-
-    def __init__(self, chromium, profile):
-        (commands, self.commands), (replies, replying) = os.pipe(), os.pipe()
-        ends = [fcntl.fcntl(end, fcntl.F_DUPFD, 10) for end in (commands, replying)]
-        flags = ["--headless", "--remote-debugging-pipe", f"--user-data-dir={profile}"]
-        if os.geteuid() == 0 or os.environ.get("STET_NO_BROWSER_SANDBOX"):
-            flags.append("--no-sandbox")  # Chromium won't start as root without it.
-        self.process = subprocess.Popen(
-            [chromium, *flags],
-            preexec_fn=lambda: (os.dup2(ends[0], 3), os.dup2(ends[1], 4)),
-            close_fds=False,
-            stderr=subprocess.DEVNULL,
-        )
-        for end in [commands, replying, *ends]:
-            os.close(end)
-        self.replies, self.ids, self.session = open(replies, "rb"), itertools.count(1), {}
-        target = self.call("Target.createTarget", url="about:blank")
-        self.session = self.call("Target.attachToTarget", flatten=True, **target)
-
-    def call(self, method, **params):
-        command = {"id": next(self.ids), "method": method, "params": params, **self.session}
-        os.write(self.commands, json.dumps(command).encode() + b"\0")
-        while True:
-            reply = json.loads(b"".join(iter(self.next_byte, b"\0")))
-            if reply.get("id") == command["id"]:
-                return reply.get("result", {})
-
-    def next_byte(self):
-        return self.replies.read(1) or sys.exit("Chromium has gone.")
-
-    def run(self, script):
-        reply = self.call("Runtime.evaluate", expression=script, awaitPromise=True, returnByValue=True)
-        return reply.get("result", {}).get("value")
-
-    def visit(self, address):
-        self.run("window.isOld = true")
-        self.call("Page.navigate", url=address)
-        while not self.run("!window.isOld && document.readyState == 'complete'"):
-            time.sleep(0.05)
-
-    def close(self):
-        os.close(self.commands)
-        self.process.wait()
-
-
-class QuietFiles(http.server.SimpleHTTPRequestHandler):
-    def log_message(self, *_):
-        pass
-
-
 def search(tab, name):
     findings, taken, longest = tab.run(SEARCH)
     print(f"{name}: {taken:.0f} ms, and the longest pause was {longest:.0f} ms")
     return findings, taken, longest
 
 
-def main():
-    names = [os.environ.get("CHROME_PATH"), os.environ.get("CHROME"), "chromium", "google-chrome"]
-    chromium = next(filter(None, map(shutil.which, filter(None, names))), None)
-    if not chromium:
-        with open(os.environ["SKIP_FILE"], "w") as reason:
-            return reason.write("There's no Chromium.")
+with open_site() as tab:
+    findings, _, _ = search(tab, "The sample")
+    assert findings == ["£0 to £4,750 suits both sides."], findings
 
-    signal.signal(signal.SIGALRM, lambda *_: sys.exit("The search never ended."))
-    signal.alarm(300)
-    files = functools.partial(QuietFiles, directory=os.environ["SITE"])
-    server = http.server.ThreadingHTTPServer(("127.0.0.1", 0), files)
-    threading.Thread(target=server.serve_forever, daemon=True).start()
-    address = f"http://127.0.0.1:{server.server_port}/"
-    with tempfile.TemporaryDirectory(ignore_cleanup_errors=True) as profile:
-        tab = Tab(chromium, profile)
-        try:
-            tab.visit(address)
-            findings, _, _ = search(tab, "The sample")
-            assert findings == ["£0 to £4,750 suits both sides."], findings
-
-            tab.run(f"localStorage.setItem('plan', {json.dumps(json.dumps(slowest_plan()))})")
-            tab.visit(address)
-            findings, taken, longest = search(tab, "The slowest plan")
-            assert findings[1:] == ["None suits the company.", "£0 to £7,867,450 suits the venue."], findings
-            assert longest < taken / 4, "The search froze the page."
-        finally:
-            tab.close()
-
-
-main()
+    tab.visit(slowest_plan())
+    findings, taken, longest = search(tab, "The slowest plan")
+    assert findings[1:] == ["None suits the company.", "£0 to £7,867,450 suits the venue."], findings
+    assert longest < taken / 4, "The search froze the page."
