@@ -61,6 +61,19 @@ class Tab:
         while not self.run("!window.isOld && document.readyState == 'complete'"):
             time.sleep(0.05)
 
+    def enter(self, label, text):
+        self.run(f"""(async field => {{
+          field.value = {json.dumps(text)};
+          for (const name of ['input', 'change']) field.dispatchEvent(new Event(name, {{ bubbles: true }}));
+          await new Promise(done => setTimeout(done));
+        }})(document.querySelector('input[aria-label="{label}"]'))""")
+
+    def sample_plan(self):
+        """The sample isn't saved until it's changed, so this changes it and changes it back."""
+        for amount in ["7001", "7000"]:
+            self.enter("Guaranteed minimum", amount)
+        return json.loads(self.run("localStorage.getItem('plan')"))
+
     def close(self):
         os.close(self.commands)
         self.process.wait()
