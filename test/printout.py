@@ -11,6 +11,7 @@ from chromium import open_site
 from pdf_text import read_pdf
 
 A4 = {"paperWidth": 8.27, "paperHeight": 11.69}
+PAPERS = {"A4": A4, "A4 on its side": {**A4, "landscape": True}, "Letter": {}}
 HEADING = "The deals side by side"
 
 # Each row's item, working, payee, amount and what's left.
@@ -58,3 +59,12 @@ with open_site() as tab:
     tab.enter("Tickets sold", "300")
     last = check_settlement(tab, A4, "36 fees at 300 tickets")
     assert last == ["Shortfall, charged to the company", "Company", "−£3,971.30", "£0.00"], last
+
+    # A deal has up to 80 terms, so this tries every place on a sheet for the settlement to end.
+    for count in range(77):
+        tab.visit(with_fees(sample, count))
+        if count % 2:
+            tab.enter("Tickets sold", "300")
+        for name, paper in PAPERS.items():
+            if name == "A4" or count % 5 == 0:
+                check_settlement(tab, paper, f"{count} fees on {name}")
