@@ -163,5 +163,11 @@ input[type="range"] { width: 100% }
   body { min-height: 0; background: none; print-color-adjust: exact }
   .masthead .row, .deal-bar, .panel.editor, .panel.trade, .private { display: none }
   main { padding-block: 1rem 0 }
-  .panel { break-inside: avoid }
+  .panel, .panel tr { break-inside: avoid }
+
+  /* A grid doesn't grow by the room that's lost where a table crosses a sheet, so it would print
+     what follows on top of the last rows. */
+  .workspace, .details, .details > .panel { display: block }
+  .details, .details > .panel + .panel { margin-top: 0.9rem }
+  .details > .panel > :not(:first-child) { margin-top: 0.8rem }
 }

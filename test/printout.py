@@ -60,11 +60,11 @@ with open_site() as tab:
     last = check_settlement(tab, A4, "36 fees at 300 tickets")
     assert last == ["Shortfall, charged to the company", "Company", "−£3,971.30", "£0.00"], last
 
-    # A deal has up to 80 terms, so this tries every place on a sheet for the settlement to end.
-    for count in range(77):
+    # A sheet holds 19 of these rows, so 20 counts in a row end at every place on one. With 76, the
+    # deal has as many terms as it may.
+    for count in [0, 5, *range(20, 40), 76]:
         tab.visit(with_fees(sample, count))
         if count % 2:
             tab.enter("Tickets sold", "300")
-        for name, paper in PAPERS.items():
-            if name == "A4" or count % 5 == 0:
-                check_settlement(tab, paper, f"{count} fees on {name}")
+        for name in PAPERS if count in [0, 5, 36, 76] else ["A4"]:
+            check_settlement(tab, PAPERS[name], f"{count} fees on {name}")
