@@ -4,7 +4,7 @@ A web page for an Edinburgh fringe venue and a visiting company who are bargaini
 
     stet run --watch    # serves the page, and prints its address
     stet test           # needs Node 22.15 or later, and Chromium
-    stet test --scripts # also times the search on the built site, which needs Python
+    stet test --scripts # also times, prints and measures the built site, which needs Python
     stet prove
     stet release        # writes the site to site/dist
 
@@ -24,7 +24,7 @@ Changes are saved in the browser as you go, and a typed figure when you press En
 
 - **A number is saved as it plainly reads, or refused,** in every number field. It may have at most two decimals, so a third is refused even if it's a zero, as in 7.500. Commas are taken only where the first group has one to three digits and doesn't begin with 0, and each later group has three. So 7,500 is taken, and 0,500 and 7500,000 aren't.
 - A fee's figure starts afresh when its basis changes to another kind: at 3%, £0.25 a ticket or £100 for the run. A rate carries over only between "of the takings" and "of what’s left".
-- **A swipe up or down only scrolls,** wherever it starts, and a half-typed figure goes on waiting. Nor does a touch that stops the page gliding change anything.
+- **A swipe up or down only scrolls,** wherever it starts, and a half-typed figure goes on waiting. A touch that stops the page gliding isn't a tap.
 - A slider or a chart follows a finger that taps it, when it lifts, or that goes more than 10 pixels, and further sideways than up or down.
 - During one drag of a forecast's slider, each other case is where it was when the drag began, pushed only as far as the dragged case needs now. Letting go keeps what's shown, and so does each press of a key.
 - To move a term with a finger, hold its handle for a moment and then drag it, or tap the handle and then the term's new place.
@@ -153,8 +153,12 @@ Each search for a turning point also checks that its run is within the limit, an
 - That a run over the limit shows just its sentence, and that plans and links from earlier versions open with nothing lost.
 - That settling, forecasting and trading don't overflow on the largest run that can be entered.
 - The rest of the page: its charts, headlines and table, the profits in them, its fields, saving, undo and links. It has only been tried in Chromium.
-- A settlement under the print styles, though not how it falls on sheets of paper, and the box that shows a link when the browser won't copy it. A stand-in for the clipboard makes that refusal.
+- That a typed figure counts before any press, drag or tap, that a swipe from any control changes nothing, and that a forecast's cases come back within a drag. The tests use Chromium's own mouse and emulated touch, and test/gliding.py stops a flick. No real phone or pen has been tried.
+- That a number is read just when it's plainly written. site/src/numbers.tests tries every text of up to eight of 0, 7, a comma and a point, and larger numbers at random.
+- That every row of a settlement prints whole, with the comparison after it. test/printout.py reads that back from PDFs, for deals of 4 to 80 terms.
+- That each amount shows whole and on one line. test/amounts.py measures all but the charts' labels, on the largest plans, at ten widths from 320 to 1,400 pixels and under the print styles.
+- The box that shows a link when the browser won't copy it. A stand-in for the clipboard makes that refusal.
 
 ## Stet's parts
 
-The page uses the starter's look, extra/data_table, extra/sortable, extra/undo, icons, and the dialog, toasts, tabs, menus, tooltips and shortcuts widgets. There's no part for charts, so those are drawn by hand, as are the slider's marks. The crossed lines are a list below the table of risks, and not a column, so that nothing printed can be sorted or sized by them. It leaves out extra/zoomable, since a chart always shows the whole house and a drag on it picks an audience, and extra/panes, since the page scrolls as a whole and the editor needs just one width.
+The page uses the starter's look, extra/data_table, extra/sortable, extra/undo, icons, and the dialog, toasts, tabs, menus, tooltips and shortcuts widgets. The sliders are the browser's own, since widgets/range_slider has two thumbs. There's no part for charts, so those are drawn by hand, as are the slider's marks. The crossed lines are a list below the table of risks, and not a column, so that nothing printed can be sorted or sized by them. It leaves out extra/zoomable, since a chart always shows the whole house and a drag on it picks an audience, and extra/panes, since the page scrolls as a whole and the editor needs just one width.

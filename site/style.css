@@ -107,6 +107,7 @@ input[type="range"] { width: 100% }
 .editor h3 { margin: 0; font: 700 0.95rem var(--font-sans); color: var(--foreground) }
 .hint { font-size: 0.8rem; color: var(--muted-foreground) }
 .summary { padding: 0.7rem 0.9rem; border-radius: var(--radius); background: var(--paper) }
+.summary span { white-space: nowrap }
 .house { display: grid; grid-template-columns: minmax(0, 1fr) 5rem; gap: 0.4rem }
 .entries { display: grid; gap: 0.35rem }
 .entry { display: grid; grid-template-columns: minmax(0, 1fr) var(--figures, 4.4rem 4.8rem) 1.8rem; align-items: center; gap: 0.35rem }
@@ -114,8 +115,8 @@ input[type="range"] { width: 100% }
 .headings span { text-align: right }
 .add { justify-self: start; color: var(--primary-text) }
 .name-field { width: 100%; min-width: 0; padding-inline: 0.5rem; text-overflow: ellipsis }
-.number-field { gap: 0.15rem; min-width: 0; padding-inline: 0.5rem }
-.number-field input { width: 100%; min-width: 0; padding-inline: 0; text-align: right }
+.number-field { flex-wrap: nowrap; gap: 0.15rem; min-width: min-content; padding-inline: 0.5rem }
+.number-field input { width: 100%; padding-inline: 0; text-align: right }
 .costs { --figures: 7rem }
 .limits label { display: flex; align-items: center; justify-content: space-between; gap: 0.5rem; font-weight: 400 }
 .limits .number-field { flex: none; width: 8.5rem }
@@ -148,6 +149,10 @@ input[type="range"] { width: 100% }
 .deal-heading input { font-weight: 600 }
 
 .panel tr { --row-background: var(--card) }
+
+/* A phone's cards, and paper, would otherwise break a long amount to make it fit. */
+.panel td.numeric > *, .tag { white-space: nowrap }
+.statement td:not(.wrap) { min-width: max-content }
 .comparison th, .comparison th button { height: auto; white-space: normal; text-align: right; line-height: 1.25 }
 .comparison th { padding-bottom: 0.4rem }
 .comparison th:first-child { width: 24%; text-align: left }

@@ -39,7 +39,13 @@ MEASURE = r"""(async part => {
   for (const field of document.querySelectorAll('.number-field input')) {
     if (!field.checkVisibility()) continue;
     if (field.scrollWidth > field.clientWidth) faults.push(`${field.ariaLabel} is cut short`);
-    note(field.ariaLabel, field.getBoundingClientRect(), field);
+    if (field.parentElement.clientHeight > field.offsetHeight * 1.5) faults.push(`${field.ariaLabel} is on two lines`);
+    note(field.ariaLabel, field.parentElement.getBoundingClientRect(), field);
+  }
+
+  // A field that has grown mustn't run into its neighbours.
+  for (const control of document.querySelectorAll('.panel :is([type=range], .name-field, select, .icon)')) {
+    if (control.checkVisibility()) note(control.ariaLabel, control.getBoundingClientRect(), control);
   }
 
   const texts = document.createTreeWalker(document.querySelector('main'), NodeFilter.SHOW_TEXT);

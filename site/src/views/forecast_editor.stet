@@ -24,7 +24,10 @@ pub view ForecastEditor() {
   <Case label="Best case" fullness={@guess.best} moved={(from, to) => from.with_best(to)}/>
   if desk.has_figures {
     <p class="summary">
-      "Under this deal the venue can expect {expected(:venue)} and the company {expected(:company)}, before their own costs."
+      "Under this deal the venue can expect {expected(:venue)} and the company "
+      // A browser may end a line after a minus sign.
+      <span>{expected(:company)}</span>
+      ", before their own costs."
     </p>
   }
 }

@@ -16,7 +16,14 @@ pub fn finish_typing() {
   if document.query_selector("input:focus:not([type=range])") is some(field) { field.blur() }
 }
 
-pub view MoneyField(label: Str, amount: Pounds, most: Pounds = max_amount, on.set: Pounds) {
+// It's also wide enough for `room_for`, so that it can keep still as its amount changes.
+pub view MoneyField(
+  label: Str,
+  amount: Pounds,
+  most: Pounds = max_amount,
+  room_for: Pounds = 0,
+  on.set: Pounds,
+) {
   fn enter(typed: Str) {
     if read_hundredths(typed, :money) is some(pence) and pence <= most.units {
       return on.set(Pounds.units(pence))
@@ -28,6 +35,7 @@ pub view MoneyField(label: Str, amount: Pounds, most: Pounds = max_amount, on.se
   <NumberField
     label={label}
     text={pounds(amount).replace("£", "")}
+    room_for={pounds(room_for).replace("£", "")}
     measure={:money}
     on.enter={enter(value)}
   />
@@ -101,13 +109,19 @@ pub view OptionalChanceField(label: Str, chance: Chance?, on.set: Chance?) {
   />
 }
 
-view NumberField(label: Str, text: Text, measure: Measure, on.enter: Text) {
+// In digits. A comma or a point is about half as wide as one.
+fn width_of(number: Str) -> F64 {
+  F64(number.size + number.bytes.count(byte => byte.is_digit())) / 2.0
+}
+
+view NumberField(label: Str, text: Text, room_for: Str = "", measure: Measure, on.enter: Text) {
   <span class="input number-field" class.money={measure == :money}>
     {measure.prefix}
     <input
       inputmode="decimal"
       autocomplete="off"
       aria-label={label}
+      style.min-width="{max(width_of(text), width_of(room_for)) + 0.25}ch"
       value={text}
       on.change={on.enter(value)}
     />

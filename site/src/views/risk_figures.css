@@ -3,5 +3,6 @@
 dl { display: grid; grid-template-columns: 1fr 1fr; gap: 0 0.75rem; margin: 0; padding-left: 0.7rem; border-left: 3px solid var(--tone) }
 dl > div { display: grid; grid-row: span 3; grid-template-rows: subgrid }
 dt { font-size: 0.8rem; font-weight: 600 }
-dd { margin: 0; font: 700 1.15rem/1.3 var(--font-heading); overflow-wrap: anywhere }
+dd { margin: 0; font: 700 1.15rem/1.3 var(--font-heading); white-space: nowrap }
+@container (width < 16rem) { dd { font-size: 1rem } }
 .before { font: 0.8rem/1.4 var(--font-sans); color: var(--muted-foreground) }

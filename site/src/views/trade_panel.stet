@@ -59,7 +59,12 @@ view Seesaw(guarantee: Amount, scale: Scale) {
   <div class="seesaw">
     <label>
       "Guarantee"
-      <MoneyField label="Guarantee to trade" amount={guarantee} on.set={haggling.offer(value)}/>
+      <MoneyField
+        label="Guarantee to trade"
+        amount={guarantee}
+        room_for={Pounds(haggling.notches.last())}
+        on.set={haggling.offer(value)}
+      />
     </label>
     <div class="beam">
       <Slider
