@@ -1,0 +1,124 @@
+// A figure that's typed without Enter counts before the next press, drag or tap.
+import json
+import random
+import test_tabs { BrowserTab, css, role }
+import ./gestures { Control, Gesture, open_sample, perform, state_of, terms_shown }
+import ./sample { sample_plan }
+
+with test_tabs
+
+test "a term that's typed without Enter is traded from, and put back" {
+  set_time_limit(2m)
+  (field, typed, traded, start) = each(
+    ("Guaranteed minimum", "6000", "4.8 3,650 43.25 33.25", "4.8 6,000 40 30"),
+    ("First percentage", "35", "4.8 3,650 43.2 38.2", "4.8 7,000 35 30"),
+    ("Box office commission", "5", "5 3,850 45.84 35.84", "5 7,000 40 30"),
+  )
+  tab = open_sample()
+  tab.type(role(:field, field), typed)
+  perform(tab, :press, :trade, 0.5)
+  expect terms_shown(tab) == traded
+  tab.click("Put it back")
+  expect terms_shown(tab) == start
+}
+
+test "a press that becomes a drag, and a finger, trade from the typed term too" {
+  set_time_limit(2m)
+  gesture: Gesture = each(:press, :drag, :tap, :finger_drag)
+  tab = open_sample(phone_width: if gesture is :press | :drag { none } else { 390 })
+  tab.type("Guaranteed minimum", "6000")
+  perform(tab, gesture, :trade, 0.5)
+  expect tab.has_text(css(".verdict"), "against £8,404.58 with £6,000 guaranteed")
+  if gesture == :press { expect tab.has_text(css(".verdict"), "holds: £8,406.08,") }
+  tab.click("Put it back")
+  expect terms_shown(tab) == "4.8 6,000 40 30"
+}
+
+test "a press on the slider comes after a guarantee that's typed beside it" {
+  tab = open_sample()
+  tab.type("Guarantee to trade", "5000")
+  perform(tab, :press, :trade, 0.5)
+  expect terms_shown(tab) == "4.8 3,850 45.8 35.8"
+  tab.click("Put it back")
+  expect terms_shown(tab) == "4.8 7,000 40 30"
+}
+
+test "an audience that's pressed comes after one that's typed, and stays" {
+  set_time_limit(2m)
+  tab = open_sample()
+  tab.type(role(:field, "Tickets sold"), "500")
+  perform(tab, :press, each(:audience, :company_chart, :venue_chart), 0.75)
+  tab.click(css("h1"))
+  expect tab.has_text(css(".statement hgroup"), "· 75% full")
+}
+
+data Typing { part: Text, field: Text, text: Text }
+
+// There's each kind of field, and a figure that's refused. The last two show beside any part.
+const typings = [
+  Typing { part: "Terms", field: "Guaranteed minimum", text: "6000" },
+  Typing { part: "Terms", field: "Guaranteed minimum", text: "lots" },
+  Typing { part: "Terms", field: "First percentage", text: "35" },
+  Typing { part: "Terms", field: "Step 1 threshold", text: "15000" },
+  Typing { part: "Terms", field: "The deal’s name", text: "Mine" },
+  Typing { part: "House", field: "Seats", text: "200" },
+  Typing { part: "Costs", field: "Technician", text: "3000" },
+  Typing { part: "Red lines", field: "Most the company can afford to lose", text: "9000" },
+  Typing { part: "Forecast", field: "Guarantee to trade", text: "5000" },
+  Typing { part: "Forecast", field: "Tickets sold", text: "500" },
+]
+
+fn start_again(tab: BrowserTab, part: Str) {
+  tab.store(:local, "plan", json.encode(sample_plan))
+  tab.reload()
+  tab.click(role(:tab, part))
+}
+
+fn expect_as_after_enter(
+  tab: BrowserTab,
+  typing: Typing,
+  gesture: Gesture,
+  control: Control,
+  along: F64,
+) {
+  var results = List<(Text?, List<Text>)>()
+  for has_enter in [true, false] {
+    start_again(tab, typing.part)
+    tab.type(role(:field, typing.field), typing.text)
+    if has_enter { tab.press("enter") }
+    perform(tab, gesture, control, along)
+    results.push(state_of(tab))
+  }
+
+  expect results[1] == results[0]
+
+  // Nothing is left in the field, to be saved later.
+  tab.click(css("h1"))
+  expect state_of(tab) == results[0]
+}
+
+test "any gesture on any control does what it would have after Enter" {
+  set_time_limit(5m)
+  (tab, gesture) = (open_sample(), each(Gesture.all))
+  var dice = random.new(Int(gesture))
+  for control in Control.all {
+    choices = if control is :worst | :likeliest | :best { typings[8..] } else { typings[..] }
+    along = F64(20 + dice.below(70)) / 100.0
+    expect_as_after_enter(tab, choices[dice.below(choices.size)], gesture, control, along)
+  }
+}
+
+test "so it does whatever was typed" {
+  set_time_limit(5m)
+  (tab, gesture) = (open_sample(), each(Gesture.press, Gesture.tap))
+  for typing in typings { expect_as_after_enter(tab, typing, gesture, :trade, 0.3) }
+}
+
+test "so it does on a thumb that the typed figure moves away" {
+  set_time_limit(5m)
+  tab = open_sample()
+  for gesture in Gesture.all {
+    expect_as_after_enter(tab, typings[8], gesture, :trade, 0.89)
+    expect_as_after_enter(tab, typings[9], gesture, :audience, 0.6)
+  }
+}
