@@ -155,3 +155,12 @@ test "a finger moves a term by resting on its handle first, or by tapping it and
 
   expect tab.texts(css(".term h3"))[..2] == ["1. Guarantee", "2. Box office commission"]
 }
+
+test "a tap on the thumb leaves a guarantee that's between notches, or beyond the slider's end" {
+  set_time_limit(2m)
+  (typed, along) = each(("3,890", 0.502), ("8,000", 0.99))
+  tab = open_sample(phone_width: 360)
+  enter(tab, "Guarantee to trade", typed)
+  perform(tab, :tap, :trade, along)
+  expect tab.value("Guaranteed minimum") == typed
+}

@@ -1,5 +1,6 @@
 // The browser's own slider, except that it saves a half-typed figure before it moves, and that a
 // finger has to tap it or drag it sideways. The browser's moves as soon as it's touched.
+import ../rules/money { rounded }
 import ./pressing
 
 // In pixels, as the look draws it.
@@ -15,6 +16,9 @@ fn fraction_along(event: PointerEvent) -> F64 {
 pub view Slider(at: Int, most: Int, step: Int = 1, on.begin, on.slide: Int, ...input) {
   live press = pressing.press(on.tap: go_under(value))
 
+  // The browser puts the thumb on the nearest notch.
+  live thumb = min(rounded(at, step) * step, most)
+
   // Whether this press has yet to move the thumb.
   var is_unanswered = false
 
@@ -27,11 +31,11 @@ pub view Slider(at: Int, most: Int, step: Int = 1, on.begin, on.slide: Int, ...i
   fn go_under(event: PointerEvent) {
     steps = most / step
     notch = (fraction_along(event) * F64(steps)).round().to_int_clamped(0, steps) * step
-    if notch != at { slide(notch) }
+    if notch != @thumb { slide(notch) }
   }
 
   fn is_on_thumb(event: PointerEvent) -> Bool {
-    middle = F64(min(at, most)) / F64(max(most, 1))
+    middle = F64(@thumb) / F64(max(most, 1))
     (fraction_along(event) - middle).abs() * (event.width - thumb_width) <= thumb_width / 2.0
   }
 
