@@ -1,5 +1,7 @@
 # Reviews
 
+These are as they were written. The bug has since been fixed, as have the first review's question 5 and the second's 1 to 3. The owner has chosen to leave the rest as they are.
+
 ## 2027-01-08, at 74777c0
 
 One bug, seen on the built site in Chromium.
