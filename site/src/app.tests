@@ -1,7 +1,7 @@
 import codec
 import json
 import test_tabs { css, open_blank_tab, open_tab, role }
-import ./page_helpers { deal_names, enter, offer, saved_plan, shares, small_plan }
+import ./page_helpers { deal_names, enter, offer, saved_plan, shares, small_plan, trade_slider }
 
 with test_tabs
 
@@ -96,7 +96,7 @@ test "starting over asks first, unless there's only the sample to lose" {
 test "every part fits a small phone" {
   tab = open_tab("/")
   tab.resize(340, 700)
-  tab.type("Guarantee against percentage", "3000")
+  tab.type(trade_slider, "3000")
   for part in ["Terms", "House", "Costs", "Forecast", "Red lines"] {
     tab.click(role(:tab, part))
     expect not tab.overflows_horizontally(css("html"))

@@ -1,29 +1,30 @@
 // Works the sliders and the charts with a browser's own mouse and touch input.
 import test_tabs { BrowserTab, css, open_blank_tab, role }
+import ./page_helpers { trade_slider }
 
 with test_tabs
 
-pub table Control | selector: Str {
-  trade           | "#trade-slider"
-  company_chart   | ".chart-company .plot"
-  venue_chart     | ".chart-venue .plot"
-  audience        | "input[aria-label='Audience']"
-  worst           | "input[aria-label='Worst case']"
-  likeliest       | "input[aria-label='Likeliest']"
-  best            | "input[aria-label='Best case']"
+pub table Control | target: Text {
+  trade           | trade_slider
+  company_chart   | css(".chart-company .plot")
+  venue_chart     | css(".chart-venue .plot")
+  audience        | "Audience"
+  worst           | "Worst case"
+  likeliest       | "Likeliest"
+  best            | "Best case"
 }
 
 pub type Gesture = press | drag | tap | finger_drag
 
 // The point that's this fraction of the way along a control.
 pub fn point_on(tab: BrowserTab, control: Control, along: F64) -> (F64, F64) {
-  box = tab.bounding_box(css(control.selector))
+  box = tab.bounding_box(control.target)
   (box.width * along, box.height / 2.0)
 }
 
 // A drag ends 40 pixels to the left of where it began.
 pub fn perform(tab: BrowserTab, gesture: Gesture, control: Control, along: F64) {
-  (target, (x, y)) = (css(control.selector), point_on(tab, control, along))
+  (target, (x, y)) = (control.target, point_on(tab, control, along))
   if gesture is :press | :drag {
     tab.point_at(target, x, y)
     tab.pointer_down()
@@ -50,17 +51,6 @@ pub fn open_sample(phone_width: Int? = none) -> BrowserTab {
   tab
 }
 
-const term_fields = [
-  "Box office commission",
-  "Guaranteed minimum",
-  "First percentage",
-  "Step 1 percentage",
-]
-
-pub fn terms_shown(tab: BrowserTab) -> Text {
-  term_fields.map(field => tab.value(role(:field, field))).join(" ")
-}
-
 // All that a gesture could change: the saved plan, with any trade's starting terms, and the
 // audience.
 pub fn state_of(tab: BrowserTab) -> (Text?, List<Text>) {
@@ -71,8 +61,7 @@ test "the tests here know of every slider and chart" {
   tab = open_sample()
   part = each("Terms", "House", "Costs", "Forecast", "Red lines")
   tab.click(role(:tab, part))
-  expect tab.count(css("input[type=range], .plot"))
-    == Control.all.sum(it => tab.count(css(it.selector)))
+  expect tab.count(css("input[type=range], .plot")) == Control.all.sum(it => tab.count(it.target))
 }
 
 pub fn forecast_shown(tab: BrowserTab) -> Text {

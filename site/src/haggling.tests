@@ -2,7 +2,7 @@
 import random
 import test_tabs { BrowserTab, open_tab, role }
 import ./link { link_to }
-import ./page_helpers { enter, open_plan, saved_plan }
+import ./page_helpers { enter, open_plan, open_traded, saved_plan }
 import ./rules/deal { Term, scale_in }
 import ./sample { sample_plan }
 
@@ -65,12 +65,6 @@ test "whatever happens meanwhile, in either tab, a trade goes back to the terms 
 
   tabs[1].click("Put it back")
   expect saved_plan(tabs[0]).deals[0].terms == first_terms
-}
-
-fn open_traded() -> BrowserTab {
-  tab = open_tab("/")
-  enter(tab, "Guarantee to trade", "3000")
-  tab
 }
 
 type Ending =

@@ -16,7 +16,7 @@ fn hold_at(
   is_first: Bool = false,
   by_finger: Bool = false,
 ) {
-  (target, (width, y)) = (css(control.selector), point_on(tab, control, 1.0))
+  (target, (width, y)) = (control.target, point_on(tab, control, 1.0))
   x = 8.0 + (width - 16.0) * F64(percent) / 100.0
   if not by_finger {
     tab.point_at(target, x, y)

@@ -1,7 +1,7 @@
 // A swipe up or down only scrolls.
 import test_tabs { BrowserTab, css, role, wait }
-import ./gestures { Control, forecast_shown, open_sample, perform, point_on, state_of, terms_shown }
-import ./page_helpers { enter }
+import ./gestures { Control, forecast_shown, open_sample, perform, point_on, state_of }
+import ./page_helpers { enter, terms_shown, trade_slider }
 
 with test_tabs
 
@@ -23,7 +23,7 @@ fn swipe(tab: BrowserTab, target: Str, from: (F64, F64), path: [(F64, F64)]) -> 
 }
 
 fn swipe_up(tab: BrowserTab, control: Control, along: F64) -> F64 {
-  swipe(tab, css(control.selector), point_on(tab, control, along), [(0.0, -200.0)])
+  swipe(tab, control.target, point_on(tab, control, along), [(0.0, -200.0)])
 }
 
 // Roughly where the thumb or the cursor is on the sample, at 300 tickets.
@@ -43,7 +43,7 @@ test "a swipe up from a chart or a slider only scrolls, on its thumb or away fro
     expect swipe_up(tab, control, along) > 100.0
     expect tab.is_visible("The company owes £3,611.30.")
     expect tab.value("Guarantee to trade") == "7,000" and tab.texts(css(".share strong")) == ["40%"]
-    expect tab.value(css(Control.trade.selector)) == "7000" and tab.value("Audience") == "300"
+    expect tab.value(trade_slider) == "7000" and tab.value("Audience") == "300"
     expect forecast_shown(tab) == "10 60 95"
     expect not tab.is_visible("Put it back") and tab.is_disabled("Undo")
   }
@@ -55,20 +55,20 @@ test "a swipe leaves a trade, and what can be redone" {
   enter(tab, "Box office commission", "5")
   tab.click("Undo")
   expect swipe_up(tab, :trade, 0.3) > 100.0
-  expect terms_shown(tab) == "4.8 5,000 44.86 34.86" and tab.is_visible("Put it back")
+  expect terms_shown(tab) == "4.8% fee, £5,000 at 44.86% then 34.86%"
+    and tab.is_visible("Put it back")
   tab.click("Redo")
-  expect terms_shown(tab) == "5 5,000 44.86 34.86"
+  expect terms_shown(tab) == "5% fee, £5,000 at 44.86% then 34.86%"
 }
 
 // How far along a control is, as a percentage.
 fn position_of(tab: BrowserTab, control: Control) -> Int {
-  slider = css(
-    if control is :company_chart | :venue_chart {
-      Control.audience.selector
-    } else {
-      control.selector
-    }
-  )
+  slider = if control is :company_chart | :venue_chart {
+    Control.audience.target
+  } else {
+    control.target
+  }
+
   (value, most) = (tab.value(slider).to_int(), tab.attribute(slider, "max")?.to_int())
   (value else panic("a slider has a value")) * 100 / (most else panic("and an end"))
 }
@@ -121,7 +121,7 @@ test "nor does a crooked swipe, or a touch that's interrupted" {
   (tab, control) = (open_sample(phone_width: 360), each(Control.all))
   tab.click(role(:tab, "Forecast"))
   before = state_of(tab)
-  (target, (x, y)) = (css(control.selector), point_on(tab, control, 0.4))
+  (target, (x, y)) = (control.target, point_on(tab, control, 0.4))
   for path in crooked_swipes {
     expect swipe(tab, target, (x, y), path).abs() > 20.0
     expect state_of(tab) == before
@@ -135,7 +135,7 @@ test "nor does a crooked swipe, or a touch that's interrupted" {
 test "the keys move a slider after a swipe from it" {
   tab = open_sample(phone_width: 360)
   _ = swipe_up(tab, :trade, 0.3)
-  tab.press_in(css(Control.trade.selector), "left")
+  tab.press_in(trade_slider, "left")
   expect tab.value("Guaranteed minimum") == "6,950"
 }
 

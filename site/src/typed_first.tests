@@ -2,7 +2,8 @@
 import json
 import random
 import test_tabs { BrowserTab, css, role }
-import ./gestures { Control, Gesture, open_sample, perform, state_of, terms_shown }
+import ./gestures { Control, Gesture, open_sample, perform, state_of }
+import ./page_helpers { first_offer, terms_shown }
 import ./sample { sample_plan }
 
 with test_tabs
@@ -10,9 +11,24 @@ with test_tabs
 test "a term that's typed without Enter is traded from, and put back" {
   set_time_limit(2m)
   (field, typed, traded, start) = each(
-    ("Guaranteed minimum", "6000", "4.8 3,650 43.25 33.25", "4.8 6,000 40 30"),
-    ("First percentage", "35", "4.8 3,650 43.2 38.2", "4.8 7,000 35 30"),
-    ("Box office commission", "5", "5 3,850 45.84 35.84", "5 7,000 40 30"),
+    (
+      "Guaranteed minimum",
+      "6000",
+      "4.8% fee, £3,650 at 43.25% then 33.25%",
+      "4.8% fee, £6,000 at 40% then 30%",
+    ),
+    (
+      "First percentage",
+      "35",
+      "4.8% fee, £3,650 at 43.2% then 38.2%",
+      "4.8% fee, £7,000 at 35% then 30%",
+    ),
+    (
+      "Box office commission",
+      "5",
+      "5% fee, £3,850 at 45.84% then 35.84%",
+      "5% fee, £7,000 at 40% then 30%",
+    ),
   )
   tab = open_sample()
   tab.type(role(:field, field), typed)
@@ -31,16 +47,16 @@ test "a press that becomes a drag, and a finger, trade from the typed term too" 
   expect tab.has_text(css(".verdict"), "against £8,404.58 with £6,000 guaranteed")
   if gesture == :press { expect tab.has_text(css(".verdict"), "holds: £8,406.08,") }
   tab.click("Put it back")
-  expect terms_shown(tab) == "4.8 6,000 40 30"
+  expect terms_shown(tab) == "4.8% fee, £6,000 at 40% then 30%"
 }
 
 test "a press on the slider comes after a guarantee that's typed beside it" {
   tab = open_sample()
   tab.type("Guarantee to trade", "5000")
   perform(tab, :press, :trade, 0.5)
-  expect terms_shown(tab) == "4.8 3,850 45.8 35.8"
+  expect terms_shown(tab) == "4.8% fee, £3,850 at 45.8% then 35.8%"
   tab.click("Put it back")
-  expect terms_shown(tab) == "4.8 7,000 40 30"
+  expect terms_shown(tab) == first_offer
 }
 
 test "an audience that's pressed comes after one that's typed, and stays" {
@@ -54,7 +70,12 @@ test "an audience that's pressed comes after one that's typed, and stays" {
 
 data Typing { part: Text, field: Text, text: Text }
 
-// There's each kind of field, and a figure that's refused. The last two show beside any part.
+// These two fields show beside any part, so they can be typed in while the forecast's sliders show.
+const guarantee_to_trade = Typing { part: "Forecast", field: "Guarantee to trade", text: "5000" }
+const tickets_sold = Typing { part: "Forecast", field: "Tickets sold", text: "500" }
+const beside_forecast = [guarantee_to_trade, tickets_sold]
+
+// There's each kind of field, and a figure that's refused.
 const typings = [
   Typing { part: "Terms", field: "Guaranteed minimum", text: "6000" },
   Typing { part: "Terms", field: "Guaranteed minimum", text: "lots" },
@@ -64,8 +85,8 @@ const typings = [
   Typing { part: "House", field: "Seats", text: "200" },
   Typing { part: "Costs", field: "Technician", text: "3000" },
   Typing { part: "Red lines", field: "Most the company can afford to lose", text: "9000" },
-  Typing { part: "Forecast", field: "Guarantee to trade", text: "5000" },
-  Typing { part: "Forecast", field: "Tickets sold", text: "500" },
+  guarantee_to_trade,
+  tickets_sold,
 ]
 
 fn start_again(tab: BrowserTab, part: Str) {
@@ -102,7 +123,7 @@ test "any gesture on any control does what it would have after Enter" {
   (tab, gesture) = (open_sample(), each(Gesture.all))
   var dice = random.new(Int(gesture))
   for control in Control.all {
-    choices = if control is :worst | :likeliest | :best { typings[8..] } else { typings[..] }
+    choices = if control is :worst | :likeliest | :best { beside_forecast[..] } else { typings[..] }
     along = F64(20 + dice.below(70)) / 100.0
     expect_as_after_enter(tab, choices[dice.below(choices.size)], gesture, control, along)
   }
@@ -118,7 +139,7 @@ test "so it does on a thumb that the typed figure moves away" {
   set_time_limit(5m)
   tab = open_sample()
   for gesture in Gesture.all {
-    expect_as_after_enter(tab, typings[8], gesture, :trade, 0.89)
-    expect_as_after_enter(tab, typings[9], gesture, :audience, 0.6)
+    expect_as_after_enter(tab, guarantee_to_trade, gesture, :trade, 0.89)
+    expect_as_after_enter(tab, tickets_sold, gesture, :audience, 0.6)
   }
 }

@@ -1,5 +1,5 @@
 import ./rules/deal { Fee }
-import ./rules/fixtures { guarantee, numbered, percentage, posters, recovery, small_run }
+import ./rules/fixtures { fee, guarantee, numbered, percentage, posters, recovery, small_run }
 import ./rules/scale { Step }
 import ./rules/settlement { settle }
 
@@ -9,8 +9,6 @@ fn working(clauses: [Clause]) -> Text {
   settlement = settle(numbered(clauses), run.costs, run.sellout().sales(500))
   explain(settlement.lines[clauses.size - 1], run, settlement.sales)
 }
-
-fn fee(charge: Charge) -> Clause { :fee(Fee { name: "", charge }) }
 
 expect working([guarantee(1000), fee(:of_remainder(2.5))]) == "2.5% of the £4,000 left"
 expect working([fee(:per_ticket(0.20))]) == "£0.20 each on 500 tickets"

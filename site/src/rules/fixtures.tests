@@ -1,6 +1,6 @@
 // Runs and deals with round numbers, so that a test's answers can be worked out by hand.
 import random
-import ./deal { Clause, Fee, Guarantee, Recovery, Term }
+import ./deal { Charge, Clause, Fee, Guarantee, Recovery, Term }
 import ./money { Amount, Percentage, Pounds, Rate }
 import ./run { Cost, Id, Price, Run }
 import ./scale { Scale, Step }
@@ -26,6 +26,8 @@ pub fn small_run() -> Run {
 pub fn largest_run() -> Run {
   Run { seats: 10_000, prices: List.filled(12, Price { name: "", shows: 200, ticket: 1000 }) }
 }
+
+pub fn fee(charge: Charge) -> Clause { :fee(Fee { name: "", charge }) }
 
 pub fn commission(rate: Rate) -> Clause {
   :fee(Fee { name: "Commission", charge: :of_takings(rate) })

@@ -59,7 +59,8 @@ test "a trade that's refused doesn't suit, and a long slider is tried to its las
   expect ends(trials, most_losses(15_050, none)) == [(10_900, 14_050)]
 }
 
-// Makes the move, settles each case, and holds those up to the ticket's words.
+// Makes the move and settles each case. It suits if it isn't refused, no case loses more than a
+// side can afford, and neither side's chance of a loss is above its line.
 fn suits_by_hand(plan: Plan, amount: Amount, lines: RedLines) -> Bool {
   var moved = copy plan
   if not moved.trade(plan.deals[0], amount) { return false }

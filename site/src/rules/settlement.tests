@@ -1,6 +1,6 @@
 import ./deal { Charge, Clause, Fee }
 import ./fixtures {
-  commission, guarantee, largest_run, numbered, percentage, posters, recovery, small_run,
+  commission, fee, guarantee, largest_run, numbered, percentage, posters, recovery, small_run,
   technician,
 }
 
@@ -14,8 +14,6 @@ fn shares(clauses: [Clause], tickets: Int) -> (Pounds, Pounds, Pounds) {
   closing = settled(clauses, tickets).closing
   (closing.fees, closing.venue(), closing.company())
 }
-
-fn fee(charge: Charge) -> Clause { :fee(Fee { name: "", charge }) }
 
 test "a whole deal, on a good run, a thin one and a flop" {
   deal = [commission(5), guarantee(2000), recovery(technician), recovery(posters), percentage(40)]

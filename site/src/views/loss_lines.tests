@@ -1,6 +1,9 @@
 // The most that a side can afford to lose, as it's drawn on that side's chart.
 import test_tabs { BoundingBox, BrowserTab, css, open_tab, role }
-import ../page_helpers { enter, offer, open_deal, open_plan, set_line, set_most_losses, small_plan }
+import ../page_helpers {
+  enter, offer, open_deal, open_plan, open_with_lines, set_line, set_most_losses, small_plan,
+  trade_slider,
+}
 import ../rules/fixtures { guarantee }
 import ../rules/money { Amount }
 import ../rules/plan { Plan }
@@ -32,8 +35,7 @@ fn with_line(chart: Shown, depth: Str, amount: Str) -> Shown {
 }
 
 test "each side's line is on its own chart, and is labelled with pence if there are any" {
-  tab = open_tab("/")
-  set_most_losses(tab, "9000", "5000")
+  tab = open_with_lines()
   expect shown(tab, :company) == with_line(company_at_first, "72.5", "£9,000")
   expect shown(tab, :venue) == with_line(venue_at_first, "75", "£5,000")
   set_line(tab, :company_loss, "8998.99")
@@ -96,7 +98,7 @@ test "on an extended scale, the line, the curves and the dots are all where the 
   set_time_limit(2m)
   tab = open_tab("/")
   tab.resize(each(340, 1400), 800)
-  tab.type("Guarantee against percentage", "4750")
+  tab.type(trade_slider, "4750")
   tab.type("Audience", "0")
   set_line(tab, :company_loss, "25000")
   expect tab.texts(css(".chart-company .tick span"))

@@ -2,7 +2,8 @@ import json
 import test_tabs { BrowserTab, css, open_tab, role }
 import ../link { link_to }
 import ../page_helpers {
-  RedLine, deal_names, enter, offer, saved_plan, set_line, set_most_losses, shares, small_plan,
+  RedLine, deal_names, enter, offer, open_with_lines, saved_plan, set_line, set_most_losses, shares,
+  small_plan,
 }
 import ../rules/red_lines { RedLines }
 import ../sample { sample_plan }
@@ -15,12 +16,6 @@ const both_losses: List<Text> = ["9,000", "", "5,000", ""]
 fn lines(tab: BrowserTab) -> List<Text> {
   tab.click(role(:tab, "Red lines"))
   RedLine.all.map(line => tab.value(role(:field, line.field)))
-}
-
-fn open_with_lines() -> BrowserTab {
-  tab = open_tab("/")
-  set_most_losses(tab, "9000", "5000")
-  tab
 }
 
 test "the four lines start blank, and each is saved, cleared and undone by itself" {

@@ -1,5 +1,5 @@
 import test_tabs { BoundingBox, BrowserTab, css, open_tab, role, wait }
-import ../page_helpers { RedLine, open_plan, set_line, set_most_losses }
+import ../page_helpers { RedLine, open_plan, set_line, set_most_losses, trade_slider }
 import ../rules/fixtures { commission, numbered, recovery, small_run }
 import ../rules/forecast { Forecast }
 import ../rules/plan { Plan }
@@ -23,7 +23,7 @@ test "the comparison gives each side's risk under every deal, and follows a trad
     "Company’s counter 26% −£7,246.84 47% −£5,700.00",
     "Flat hire 41% −£13,446.84 0% £500.00",
   ]
-  tab.type("Guarantee against percentage", "3000")
+  tab.type(trade_slider, "3000")
   expect rows(tab)[0] == "Venue’s offer 32% −£7,500.00 45% −£5,446.84"
   tab.click(role(:button, "Company’s worst result"))
   expect tab.texts(css(".risk-table .deal-name"))
@@ -49,7 +49,7 @@ test "with any red line set, it says which each deal crosses" {
     "Company’s counter crosses the venue’s line on its worst loss (£5,000).",
     "Flat hire crosses the company’s line on its worst loss (£9,000).",
   ]
-  tab.type("Guarantee against percentage", "4750")
+  tab.type(trade_slider, "4750")
   expect crossed(tab)[0] == "Venue’s offer crosses no red line."
   set_line(tab, :company_chance, "20")
   set_line(tab, :venue_chance, "0")
@@ -115,7 +115,7 @@ test "nor does a printed settlement say that a side loses more than it can affor
 test "nor does a printed chart show a line, by its words, its scale or where its labels go" {
   set_time_limit(2m)
   tab = open_tab("/")
-  tab.type("Guarantee against percentage", "6000")
+  tab.type(trade_slider, "6000")
   tab.type("Audience", "700")
   before = printout(tab)
   for (company, venue) in [("9000", "12000"), ("40000", "20000.01")] {

@@ -1,7 +1,8 @@
 import json
 import test_tabs { BrowserTab, css, open_blank_tab, open_tab, role, wait }
 import ../page_helpers {
-  deal_names, enter, open_deal, open_plan, plan_for, saved_plan, set_line, set_most_losses,
+  deal_names, enter, first_offer, open_certain, open_deal, open_plan, open_with_lines, plan_for,
+  saved_plan, set_line, set_most_losses, terms_shown, trade_slider,
 }
 import ../rules/fixtures { guarantee, percentage }
 import ../rules/forecast { Forecast }
@@ -9,7 +10,6 @@ import ../rules/run { Cost, Price, Run }
 
 with test_tabs
 
-const slider = "Guarantee against percentage"
 const looking = "Looking for guarantees that suit both sides…"
 
 // What the page says once its search has had time to end.
@@ -39,7 +39,7 @@ test "there may be two, and moving the slider neither changes them nor starts a 
   set_line(tab, :venue_chance, "50")
   both: List<Text> = ["£0 to £5,550 and £7,500 to £7,750 suit both sides."]
   expect findings(tab) == both and tab.count(css(".marks span")) == 2
-  tab.type(slider, "3000")
+  tab.type(trade_slider, "3000")
   expect tab.texts(css(".findings p")) == both
   tab.reload()
   expect findings(tab) == both
@@ -60,11 +60,6 @@ test "if nothing suits, it gives each side's own stretches, and follows the fore
   expect findings(tab) == ["£3,500 to £4,800 suits both sides."] and button(tab) == "Go to £4,800"
   tab.click("Undo")
   expect findings(tab) == apart
-}
-
-// The venue expects £2,600 at every notch, which leaves the company £600 short.
-fn open_certain() -> BrowserTab {
-  open_deal([guarantee(2000, is_on_top: true), percentage(20)])
 }
 
 test "a side may have no stretch of its own, and one with no lines is suited by any trade" {
@@ -112,7 +107,7 @@ test "an answer goes as soon as its figures change, and the next is what a fresh
   set_time_limit(2m)
   tab = open_certain()
   set_line(tab, :company_loss, "1000")
-  tab.type(slider, "1000")
+  tab.type(trade_slider, "1000")
   expect findings(tab) == ["£0 to £2,600 suits both sides."]
   make(tab, each(Change.all))
   expect tab.texts(css(".findings p")) == [looking] and tab.count(css(".marks span")) == 0
@@ -137,8 +132,7 @@ test "a search that's overtaken, however far it has got, never shows its answer"
 
 test "over the limit the lines can be edited, and the stretch comes back with the figures" {
   set_time_limit(2m)
-  tab = open_tab("/")
-  set_most_losses(tab, "9000", "5000")
+  tab = open_with_lines()
   tab.click(role(:tab, "House"))
   enter(tab, "Seats", "5,000")
   for amount in ["1", "5,000"] {
@@ -180,7 +174,7 @@ test "a long slider says what step was used, and leaves out the trades that are 
     == ["Tried in steps of £100, and at the slider’s end. The notches between those may differ."]
   set_line(tab, :company_loss, "15,050")
   expect findings(tab) == ["£10,900 to £14,050 suits both sides."]
-  tab.type(slider, "10800")
+  tab.type(trade_slider, "10800")
   expect tab.has_text(css(".verdict"), "can’t go down to £10,800")
 }
 
@@ -199,11 +193,11 @@ test "pressing the slider above either end of a mark goes to that end of its str
   for mark in tab.bounding_boxes(css(".marks span")) {
     // A mark is a pixel wider at each end, so that one of a single notch can be seen.
     for x in [mark.x + 1.0, mark.x + mark.width - 1.0] {
-      track = tab.bounding_box(css(".beam input"))
-      tab.point_at(css(".beam input"), x - track.x, track.height / 2.0)
+      track = tab.bounding_box(trade_slider)
+      tab.point_at(trade_slider, x - track.x, track.height / 2.0)
       tab.pointer_down()
       tab.pointer_up()
-      reached.push(tab.value(slider))
+      reached.push(tab.value(trade_slider))
       tab.click("Put it back")
     }
   }
@@ -211,25 +205,21 @@ test "pressing the slider above either end of a mark goes to that end of its str
   expect reached == ["0", "5550", "7500", "7750"]
 }
 
-// The guarantee and the percentage.
-fn terms_shown(tab: BrowserTab) -> Text {
-  "{tab.value("Guarantee to trade")} at {tab.texts(css(".share strong, .share small")).join(" ")}"
-}
-
 test "a button makes an ordinary move to the nearest guarantee that suits" {
   set_time_limit(2m)
-  tab = open_tab("/")
-  set_most_losses(tab, "9000", "5000")
+  tab = open_with_lines()
   stretch = findings(tab)
+  tab.click(role(:tab, "Terms"))
   tab.click("Go to £4,750")
-  expect terms_shown(tab) == "4,750 at 45.13% then 35.13% above £20,000" and tab.is_focused(slider)
+  nearest = "4.8% fee, £4,750 at 45.13% then 35.13%"
+  expect terms_shown(tab) == nearest and tab.value("Step 1 threshold") == "20,000"
+  expect tab.is_focused(trade_slider)
   expect tab.is_visible("As it stands, this deal crosses no red line.") and button(tab) is none
   expect findings(tab) == stretch
   ending = each("Put it back", "Undo", "Keep it", "Save as a new deal")
   tab.click(ending)
   is_back = ending == "Put it back" or ending == "Undo"
-  expect terms_shown(tab)
-    .starts_with(if is_back { "7,000 at 40% then 30%" } else { "4,750 at 45.13%" })
+  expect terms_shown(tab) == if is_back { first_offer } else { nearest }
   expect (button(tab) == "Go to £4,750") == is_back and not tab.is_visible("Put it back")
   expect deal_names(tab).has("£4,750 guarantee") == (ending == "Save as a new deal")
 }
@@ -243,14 +233,14 @@ test "it goes up if that's nearer, and to the lower of two as near" {
   expect tab.texts(css(".risk-figures .venue dt + dd"))[0] == "7%"
   enter(tab, "Guarantee to trade", "6,525")
   tab.click("Go to £5,550")
-  expect tab.value(slider) == "5550"
+  expect tab.value(trade_slider) == "5550"
 }
 
 test "it waits for the search, and can mend a trade that's out of date where it stands" {
   // With 62 seats, half a house takes £6,200. The old 40% leaves the company £3,120, and a fair
   // trade £3,360, against costs of £3,200.
   tab = open_certain()
-  tab.type(slider, "1000")
+  tab.type(trade_slider, "1000")
   set_line(tab, :company_loss, "0")
   tab.click(role(:tab, "House"))
   enter(tab, "Seats", "62")
@@ -266,12 +256,12 @@ test "it all fits a small phone, and the slider keeps still as the answer comes"
   set_time_limit(2m)
   tab = open_tab("/")
   tab.resize(340, 700)
-  before = tab.bounding_box(css(".beam input")).y - tab.bounding_box(css(".trade")).y
+  before = tab.bounding_box(trade_slider).y - tab.bounding_box(css(".trade")).y
   set_most_losses(tab, "9000", "5000")
   wait(1s)
-  tab.type(slider, "6000")
+  tab.type(trade_slider, "6000")
   expect button(tab) == "Go to £4,750"
-  expect tab.bounding_box(css(".beam input")).y - tab.bounding_box(css(".trade")).y == before
+  expect tab.bounding_box(trade_slider).y - tab.bounding_box(css(".trade")).y == before
   for part in ["html", ".trade", ".comparison", ".editor [role=tablist]"] {
     expect not tab.overflows_horizontally(css(part))
   }

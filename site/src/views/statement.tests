@@ -1,6 +1,7 @@
 import test_tabs { BrowserTab, css, open_tab, role, wait }
 import ../page_helpers {
-  enter, offer, open_deal, open_plan, recovery_before_guarantee, set_line, set_most_losses, shares,
+  enter, offer, open_deal, open_plan, open_with_lines, recovery_before_guarantee, set_line,
+  set_most_losses, shares,
 }
 import ../rules/fixtures { guarantee, posters, recovery }
 
@@ -114,12 +115,6 @@ fn overruns(tab: BrowserTab) -> (Text, Text) {
 fn overruns_at(tab: BrowserTab, tickets: Int) -> (Text, Text) {
   enter(tab, "Tickets sold", "{tickets}")
   overruns(tab)
-}
-
-fn open_with_lines() -> BrowserTab {
-  tab = open_tab("/")
-  set_most_losses(tab, "9000", "5000")
-  tab
 }
 
 test "each side is told how much more than it can afford it loses, under the chosen deal" {
