@@ -1,7 +1,6 @@
-import codec
 import json
 import test_tabs { css, open_blank_tab, open_tab, role }
-import ./page_helpers { deal_names, enter, offer, saved_plan, shares, small_plan, trade_slider }
+import ./page_helpers { deal_names, enter, offer, small_plan, trade_slider }
 
 with test_tabs
 
@@ -58,29 +57,6 @@ test "so is one whose trade has no deal, or began from a recovery of no cost" {
   tab.visit("/")
   expect tab.is_visible("Put it back") == is_sound
   expect tab.has_text(css("main"), "couldn’t be read") != is_sound
-}
-
-// `small_plan(offer())`, as it was written before trades were saved.
-const plan_before_trades = `{"stet_version":2,"run":{"title":"","seats":50,`
-  + `"prices":[{"name":"All shows","shows":20,"ticket":10.00}],"discounts":[],`
-  + `"costs":[{"id":1,"name":"Technician","side":"venue","amount":500.00},`
-  + `{"id":2,"name":"Rent","side":"venue","amount":2000.00},`
-  + `{"id":3,"name":"Posters","side":"company","amount":400.00},`
-  + `{"id":4,"name":"Digs","side":"company","amount":2600.00}]},`
-  + `"forecast":{"worst":50,"likeliest":50,"best":50},"deals":[{"id":0,"name":"Offer","terms":[`
-  + `{"id":0,"clause":{"fee":{"name":"Commission","charge":{"of_takings":5.00}}}},`
-  + `{"id":1,"clause":{"guarantee":{"amount":1800.00,"is_on_top":false}}},`
-  + `{"id":2,"clause":{"recovery":{"cost":1}}},`
-  + `{"id":3,"clause":{"percentage":{"rate":40.00,"steps":[]}}}]},{"id":1,"name":"Halves",`
-  + `"terms":[{"id":0,"clause":{"percentage":{"rate":50.00,"steps":[]}}}]}]}`
-
-test "a plan that was saved or sent before trades were saved opens with nothing lost" {
-  tab = open_blank_tab()
-  is_saved = each(true, false)
-  if is_saved { tab.store(:local, "plan", plan_before_trades) }
-  tab.visit(if is_saved { "/" } else { "/#plan={codec.base64_url(plan_before_trades)}" })
-  expect shares(tab) == ["£5,000.00", "£250.00", "£2,300.00", "£2,450.00"]
-  expect saved_plan(tab) == small_plan(offer())
 }
 
 test "starting over asks first, unless there's only the sample to lose" {

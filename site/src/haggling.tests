@@ -1,12 +1,123 @@
 // How long a trade lasts, and what it goes back to.
 import random
-import test_tabs { BrowserTab, open_tab, role }
+import test_tabs { BrowserTab, css, open_tab, role }
 import ./link { link_to }
-import ./page_helpers { enter, open_plan, open_traded, saved_plan }
+import ./page_helpers {
+  deal_names, enter, first_offer, open_certain, open_plan, open_traded, saved_plan, set_best_case,
+  terms_shown, trade_slider, traded_offer,
+}
 import ./rules/deal { Term, scale_in }
 import ./sample { sample_plan }
 
 with test_tabs
+
+fn expect_the_first_offer(tab: BrowserTab) {
+  expect terms_shown(tab) == first_offer
+  expect not tab.is_visible("Put it back")
+}
+
+test "a trade can be put back, or saved beside the deal that it began from" {
+  tab = open_certain()
+  tab.type(trade_slider, "0")
+  tab.click("Put it back")
+  expect terms_shown(tab) == "£2,000 at 20%"
+  enter(tab, "Guarantee to trade", "1000")
+  tab.click("Save as a new deal")
+  expect deal_names(tab) == ["Offer", "Halves", "£1,000 guarantee"]
+  expect terms_shown(tab) == "£1,000 at 40%"
+  tab.click(role(:tab, "Offer"))
+  expect terms_shown(tab) == "£2,000 at 20%"
+}
+
+test "a trade can be put back after a reload" {
+  tab = open_traded()
+  tab.reload()
+  tab.click("Put it back")
+  expect_the_first_offer(tab)
+}
+
+test "and after a change to the forecast" {
+  tab = open_traded()
+  set_best_case(tab, 80)
+  tab.click("Put it back")
+  expect_the_first_offer(tab)
+}
+
+test "and after a cost is removed, whose recovery doesn't come back or pass to a new cost" {
+  tab = open_traded()
+  for step in ["Costs", "Remove Technician", "Add a venue cost", "Terms", "Put it back"] {
+    tab.click(step)
+  }
+
+  expect_the_first_offer(tab)
+  expect tab.texts(css(".term h3"))
+    == ["1. Box office commission", "2. Guarantee", "3. Venue’s percentage"]
+}
+
+test "after a change to the run, the next move works from the starting terms" {
+  tab = open_certain()
+  tab.type(trade_slider, "1000")
+  tab.click("House")
+  enter(tab, "Seats", "100")
+  tab.type(trade_slider, "0")
+
+  // That's £2,000 and 20% of £8,000, out of £10,000.
+  expect tab.texts(css(".share strong")) == ["36%"]
+}
+
+test "a trade can still be put back after another deal has been traded" {
+  tab = open_tab("/")
+  tab.type(trade_slider, "3000")
+  tab.click(role(:tab, "Company’s counter"))
+  tab.type(trade_slider, "1000")
+  tab.click(role(:tab, "Venue’s offer"))
+  tab.click("Put it back")
+  expect terms_shown(tab) == first_offer
+}
+
+test "however two deals' trades are interleaved, made or refused, each goes back to its own terms" {
+  set_time_limit(2m)
+  originals = [
+    ("Venue’s offer", first_offer),
+    ("Company’s counter", "4.8% fee, £3,000 at 45% then 60%"),
+  ]
+  var dice = random.new(each(0..3))
+  tab = open_tab("/")
+
+  // On this forecast, a low guarantee is refused.
+  tab.click("Forecast")
+  tab.type("Best case", "20")
+  tab.click("Terms")
+  for _ in 0..8 {
+    tab.click(role(:tab, originals[dice.below(2)].0))
+    enter(tab, "Guarantee to trade", "{dice.below(12_000)}")
+  }
+
+  for (name, original) in originals {
+    tab.click(role(:tab, name))
+    if tab.is_visible("Put it back") { tab.click("Put it back") }
+    expect terms_shown(tab) == original
+  }
+}
+
+test "a trade that's kept can't be put back, until that's undone" {
+  tab = open_traded()
+  tab.reload()
+  tab.click("Keep it")
+  expect terms_shown(tab) == traded_offer
+  expect not tab.is_visible("Put it back") and not tab.is_visible("Keep it")
+  tab.click("Undo")
+  tab.click("Put it back")
+  expect_the_first_offer(tab)
+}
+
+test "the next trade begins from the terms that were kept" {
+  tab = open_traded()
+  tab.click("Keep it")
+  tab.type(trade_slider, "0")
+  tab.click("Put it back")
+  expect terms_shown(tab) == traded_offer
+}
 
 // None of these ends a trade.
 type Event = move | reload | forecast | seats | remove_cost | add_cost | rename | other_deal

@@ -31,15 +31,6 @@ pub fn recovery_before_guarantee() -> Plan {
   ])
 }
 
-// A plan as version 1 wrote it. Its deal recovers cost 0, and also cost 1, which the run doesn't
-// have.
-pub const old_plan_with_stray =
-  `{"run":{"seats":50,"prices":[{"name":"All","shows":20,"ticket":10}],`
-    + `"costs":[{"id":0,"name":"Technician","side":"venue","amount":500}]},`
-    + `"forecast":{"worst":50,"likeliest":50,"best":50},`
-    + `"deals":[{"id":0,"name":"Old","terms":[{"id":0,"clause":{"recovery":{"cost":1}}},`
-    + `{"id":1,"clause":{"recovery":{"cost":0}}}]}]}`
-
 pub fn open_plan(plan: Plan) -> BrowserTab {
   tab = open_blank_tab()
   tab.store(:local, "plan", json.encode(plan))
@@ -93,6 +84,11 @@ pub fn set_line(tab: BrowserTab, line: RedLine, text: Str) {
   enter(tab, line.field, text)
 }
 
+pub fn lines_shown(tab: BrowserTab) -> List<Text> {
+  tab.click(role(:tab, "Red lines"))
+  RedLine.all.map(line => tab.value(role(:field, line.field)))
+}
+
 pub fn set_most_losses(tab: BrowserTab, company: Str, venue: Str) {
   set_line(tab, :company_loss, company)
   set_line(tab, :venue_loss, venue)
@@ -126,4 +122,10 @@ pub fn terms_shown(tab: BrowserTab) -> Text {
 fn value_if_shown(tab: BrowserTab, label: Str) -> Text? {
   field = role(:field, label)
   if tab.count(field) == 0 { none } else { tab.value(field) }
+}
+
+pub fn set_best_case(tab: BrowserTab, fullness: Int) {
+  tab.click(role(:tab, "Forecast"))
+  tab.type("Best case", "{fullness}")
+  tab.click(role(:tab, "Terms"))
 }

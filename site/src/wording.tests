@@ -1,4 +1,3 @@
-import ./rules/deal { Fee }
 import ./rules/fixtures { fee, guarantee, numbered, percentage, posters, recovery, small_run }
 import ./rules/scale { Step }
 import ./rules/settlement { settle }

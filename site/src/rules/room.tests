@@ -1,6 +1,5 @@
 import ../sample { sample_plan }
 import ./fixtures { busy_terms, guarantee, numbered, percentage, small_run }
-import ./money { Pounds }
 import ./notches { notches_for }
 import ./plan { Deal, Plan }
 import ./red_lines { Limits }

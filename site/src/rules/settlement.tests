@@ -1,4 +1,4 @@
-import ./deal { Charge, Clause, Fee }
+import ./deal { Clause }
 import ./fixtures {
   commission, fee, guarantee, largest_run, numbered, percentage, posters, recovery, small_run,
   technician,

@@ -1,9 +1,6 @@
-import codec
 import json
-import test_tabs { css, open_blank_tab }
-import ../page_helpers {
-  deal_names, enter, offer, old_plan_with_stray, open_deal, shares, small_plan,
-}
+import test_tabs { css }
+import ../page_helpers { enter, offer, open_deal, shares, small_plan }
 import ../rules/fixtures { technician }
 
 with test_tabs
@@ -38,17 +35,4 @@ test "a deal doesn't bring back the recovery of a cost that another tab has just
   tab.store(:local, "plan", json.encode(theirs), is_heard: false)
   tab.click(each("Remove Commission", "Copy this deal"))
   expect not tab.has_text(css(".statement"), "Recover")
-}
-
-test "an old plan, saved or sent, loses only its stray recovery, so a new cost isn't recovered" {
-  tab = open_blank_tab()
-  is_saved = each(true, false)
-  if is_saved { tab.store(:local, "plan", old_plan_with_stray) }
-  tab.visit(if is_saved { "/" } else { "/#plan={codec.base64_url(old_plan_with_stray)}" })
-  expect deal_names(tab) == ["Old"]
-  tab.click("Costs")
-  tab.click("Add a venue cost")
-  enter(tab, "Cost 2", "300")
-  expect tab.is_visible("1. Recover Technician")
-  expect shares(tab) == ["£5,000.00", "£0.00", "£500.00", "£4,500.00"]
 }

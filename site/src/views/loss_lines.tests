@@ -1,8 +1,7 @@
 // The most that a side can afford to lose, as it's drawn on that side's chart.
 import test_tabs { BoundingBox, BrowserTab, css, open_tab, role }
 import ../page_helpers {
-  enter, offer, open_deal, open_plan, open_with_lines, set_line, set_most_losses, small_plan,
-  trade_slider,
+  enter, offer, open_deal, open_plan, open_with_lines, set_line, small_plan, trade_slider,
 }
 import ../rules/fixtures { guarantee }
 import ../rules/money { Amount }

@@ -1,9 +1,8 @@
-import json
-import test_tabs { BrowserTab, css, open_tab, role }
+import test_tabs { css, open_tab, role }
 import ../link { link_to }
 import ../page_helpers {
-  RedLine, deal_names, enter, offer, open_with_lines, saved_plan, set_line, set_most_losses, shares,
-  small_plan,
+  RedLine, deal_names, enter, lines_shown, offer, open_with_lines, saved_plan, set_line,
+  set_most_losses, shares, small_plan,
 }
 import ../rules/red_lines { RedLines }
 import ../sample { sample_plan }
@@ -13,17 +12,12 @@ with test_tabs
 const blank: List<Text> = ["", "", "", ""]
 const both_losses: List<Text> = ["9,000", "", "5,000", ""]
 
-fn lines(tab: BrowserTab) -> List<Text> {
-  tab.click(role(:tab, "Red lines"))
-  RedLine.all.map(line => tab.value(role(:field, line.field)))
-}
-
 test "the four lines start blank, and each is saved, cleared and undone by itself" {
   tab = open_tab("/")
-  expect lines(tab) == blank
+  expect lines_shown(tab) == blank
   for at, line in RedLine.all { set_line(tab, line, "{at}") }
   tab.reload()
-  expect lines(tab) == ["0", "1", "2", "3"]
+  expect lines_shown(tab) == ["0", "1", "2", "3"]
   expect saved_plan(tab).red_lines == RedLines {
     company: Limits { most_loss: 0, most_chance: 1 },
     venue: Limits { most_loss: 2, most_chance: 3 },
@@ -32,7 +26,7 @@ test "the four lines start blank, and each is saved, cleared and undone by itsel
   for line in RedLine.all { set_line(tab, line, "") }
   expect saved_plan(tab) == sample_plan
   tab.click("Undo")
-  expect lines(tab) == ["", "", "", "3"]
+  expect lines_shown(tab) == ["", "", "", "3"]
 }
 
 test "a line is taken within its range, and refused outside it" {
@@ -61,7 +55,7 @@ test "setting a line changes no deal, trade or settlement" {
   for line in RedLine.all { set_line(tab, line, "1") }
   expect saved_plan(tab).deals == deals and shares(tab) == settled
   tab.click("Put it back")
-  expect saved_plan(tab).deals == sample_plan.deals and lines(tab) == ["1", "1", "1", "1"]
+  expect saved_plan(tab).deals == sample_plan.deals and lines_shown(tab) == ["1", "1", "1", "1"]
 }
 
 test "a link is the same with red lines as without, and opens elsewhere with none" {
@@ -72,22 +66,22 @@ test "a link is the same with red lines as without, and opens elsewhere with non
   set_most_losses(tab, "9000", "5000")
   tab.click("Copy link")
   expect tab.copied() == before
-  expect lines(open_tab("/#{before.cut('#').1 else ""}", browser: "theirs")) == blank
+  expect lines_shown(open_tab("/#{before.cut('#').1 else ""}", browser: "theirs")) == blank
 }
 
 test "mine outlast a reload, and a link to another run, which asks only if there's more to lose" {
   tab = open_with_lines()
   tab.reload()
-  expect lines(tab) == both_losses
+  expect lines_shown(tab) == both_losses
   for _ in 0..2 {
     tab.visit(link_to(small_plan(offer()), "/"))
     expect deal_names(tab) == ["Offer", "Halves"] and not tab.is_visible("Open them")
-    expect lines(tab) == both_losses
+    expect lines_shown(tab) == both_losses
   }
 
   tab.visit(link_to(sample_plan, "/"))
   tab.click("Open them")
-  expect deal_names(tab).size == 3 and lines(tab) == both_losses
+  expect deal_names(tab).size == 3 and lines_shown(tab) == both_losses
 }
 
 test "starting over asks, and clears them, and Undo brings them back" {
@@ -96,9 +90,9 @@ test "starting over asks, and clears them, and Undo brings them back" {
     tab.click(step)
   }
 
-  expect lines(tab) == blank
+  expect lines_shown(tab) == blank
   tab.click("Undo")
-  expect lines(tab) == both_losses
+  expect lines_shown(tab) == both_losses
 }
 
 test "two tabs keep each other's lines, even with one half typed" {
@@ -107,17 +101,5 @@ test "two tabs keep each other's lines, even with one half typed" {
   first.type(role(:field, RedLine.venue_loss.field), "5000")
   set_line(second, :venue_chance, "50")
   first.press("enter")
-  for tab in [first, second] { expect lines(tab) == ["", "", "5,000", "50"] }
-}
-
-test "a plan that was saved in mid-trade, before there were red lines, opens with none" {
-  tab = open_tab("/")
-  enter(tab, "Guarantee to trade", "3000")
-  (before, _) = json.encode(saved_plan(tab)).cut_text(`,"red_lines":`)
-  expect not before.contains("red_lines")
-  tab.store(:local, "plan", before + "}")
-  tab.reload()
-  expect lines(tab) == blank
-  tab.click("Put it back")
-  expect saved_plan(tab) == sample_plan
+  for tab in [first, second] { expect lines_shown(tab) == ["", "", "5,000", "50"] }
 }

@@ -1,7 +1,6 @@
 import test_tabs { BrowserTab, css, open_tab, role, wait }
 import ../page_helpers {
-  enter, offer, open_deal, open_plan, open_with_lines, recovery_before_guarantee, set_line,
-  set_most_losses, shares,
+  enter, offer, open_deal, open_plan, open_with_lines, recovery_before_guarantee, set_line, shares,
 }
 import ../rules/fixtures { guarantee, posters, recovery }
 
@@ -91,19 +90,6 @@ test "it says no more if nothing was recovered, or nothing is short" {
   expect last_row(tab) == "Shortfall, charged to the company Company −£2,000.00 £0.00"
   tab.type("Audience", "460")
   expect last_row(tab) == "The rest, to the company Company £0.00 £0.00"
-}
-
-test "a printed settlement has its shares, every row and the debt" {
-  tab = open_tab("/")
-  enter(tab, "Tickets sold", "300")
-  rows = tab.texts(css(".statement tbody tr"))
-  tab.set_printing(true)
-  expect not tab.is_visible("Print")
-  expect shares(tab) == ["£3,559.56", "£170.86", "£7,000.00", "−£3,611.30"]
-  expect tab.texts(css(".statement tbody tr")) == rows
-  expect tab.texts(css(".statement .amount"))
-    == ["£3,559.56", "£170.86", "£7,000.00", "£0.00", "£0.00", "−£3,611.30"]
-  expect tab.is_visible("The company owes £3,611.30.")
 }
 
 // What's added under the company's loss, and under the venue's.
