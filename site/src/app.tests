@@ -1,6 +1,6 @@
 import json
 import test_tabs { css, open_blank_tab, open_tab, role }
-import ./page_helpers { deal_names, enter, offer, small_plan, trade_slider }
+import ./page_helpers { deal_names, enter, offer, shares, small_plan, trade_slider }
 
 with test_tabs
 
@@ -67,6 +67,18 @@ test "starting over asks first, unless there's only the sample to lose" {
   expect deal_names(tab) == ["Mine"]
   for step in ["Start over", "With the sample", "Replace them"] { tab.click(step) }
   expect deal_names(tab).size == 3
+}
+
+test "a blank run has one deal, which leaves the company everything" {
+  tab = open_tab("/")
+  for step in ["Start over", "With a blank run"] { tab.click(step) }
+  expect tab.is_visible("Untitled show · 100 seats · 23 shows")
+  expect deal_names(tab) == ["First offer"]
+    and tab.is_visible("First offer · 1,035 tickets · 45% full")
+  expect shares(tab) == ["£12,420.00", "£0.00", "£0.00", "£12,420.00"]
+  expect tab.texts(css(".stub strong")) == ["From the start", "From the start", "Never"]
+  tab.click("Add a term")
+  expect tab.is_disabled(role(:menuitem, "Recover a cost (add one under Costs first)"))
 }
 
 test "every part fits a small phone" {

@@ -29,6 +29,23 @@ test "a trade can be put back, or saved beside the deal that it began from" {
   expect terms_shown(tab) == "£2,000 at 20%"
 }
 
+test "a trade that's saved twice gets a name of its own each time, until there are six deals" {
+  tab = open_tab("/")
+  for _ in 0..2 {
+    tab.type(trade_slider, "3000")
+    tab.click("Save as a new deal")
+    tab.click(role(:tab, "Venue’s offer"))
+  }
+
+  expect deal_names(tab)[3..] == ["£3,000 guarantee", "£3,000 guarantee 2"]
+  tab.click("New deal")
+  tab.click(role(:tab, "Venue’s offer"))
+  tab.type(trade_slider, "3000")
+  expect tab.is_disabled("Save as a new deal") and not tab.is_disabled("Keep it")
+  tab.click("Put it back")
+  expect_the_first_offer(tab)
+}
+
 test "a trade can be put back after a reload" {
   tab = open_traded()
   tab.reload()

@@ -72,6 +72,16 @@ pub fn enter(tab: BrowserTab, field: Str, text: Str) {
   tab.press("enter")
 }
 
+pub fn clicks_until_disabled(tab: BrowserTab, button: Str) -> Int {
+  var clicks = 0
+  while not tab.is_disabled(button) {
+    tab.click(button)
+    clicks += 1
+  }
+
+  clicks
+}
+
 pub table RedLine | field: Str {
   company_loss    | "Most the company can afford to lose"
   company_chance  | "Highest chance of a loss for the company"

@@ -132,6 +132,20 @@ test "nor does a crooked swipe, or a touch that's interrupted" {
   expect state_of(tab) == before and forecast_shown(tab) == "10 60 95"
 }
 
+test "a finger that wobbles taps, and one that goes further across than down drags" {
+  set_time_limit(2m)
+
+  // The chart is about 220 pixels wide, so 40 pixels is 18% of it.
+  (move, audience) = each(
+    ((0.0, 8.0), "· 25% full"),
+    ((40.0, 30.0), "· 43% full"),
+    ((30.0, 40.0), "· 1,728 tickets"),
+  )
+  tab = open_sample(phone_width: 360)
+  _ = swipe(tab, Control.company_chart.target, point_on(tab, :company_chart, 0.25), [move])
+  expect tab.has_text(css(".statement hgroup"), audience)
+}
+
 test "the keys move a slider after a swipe from it" {
   tab = open_sample(phone_width: 360)
   _ = swipe_up(tab, :trade, 0.3)

@@ -1,5 +1,5 @@
-import test_tabs
-import ../page_helpers { enter, offer, open_deal, shares }
+import test_tabs { open_tab, role }
+import ../page_helpers { clicks_until_disabled, enter, offer, open_deal, shares }
 
 with test_tabs
 
@@ -16,6 +16,20 @@ test "a fee can be renamed, and charged on each basis" {
   tab.type("Basis of Cards", "for the run")
   enter(tab, "Cards", "393.60")
   expect shares(tab)[1] == "£393.60"
+}
+
+test "a fee's rate carries over between two bases, and its figure starts afresh on any other" {
+  tab = open_tab("/")
+  for (basis, figure, fees) in [
+    ("of what’s left", "4.8", "£984.15"),
+    ("of the takings", "4.8", "£984.15"),
+    ("on each ticket", "0.25", "£432.00"),
+    ("for the run", "100", "£100.00"),
+    ("of what’s left", "3", "£615.09"),
+  ] {
+    tab.type("Basis of Box office commission", basis)
+    expect tab.value(role(:field, "Box office commission")) == figure and shares(tab)[1] == fees
+  }
 }
 
 test "a guarantee can be changed, and paid on top of the percentage" {
@@ -53,4 +67,18 @@ test "steps can be added, changed and removed, but not put out of order" {
   expect tab.value("First percentage") == "30"
   tab.click("Remove step 1")
   expect shares(tab)[2] == "£3,000.00"
+}
+
+test "there's room for eight steps" {
+  tab = open_tab("/")
+  expect clicks_until_disabled(tab, "Add a step") == 7
+  expect tab.value("Step 8 percentage") == "30" and tab.value("Step 8 threshold") == "55,000"
+}
+
+test "a step can't be added if it would start above the largest amount" {
+  tab = open_tab("/")
+  enter(tab, "Step 1 threshold", "9,995,000")
+  expect not tab.is_disabled("Add a step")
+  enter(tab, "Step 1 threshold", "9,995,000.01")
+  expect tab.is_disabled("Add a step")
 }

@@ -1,6 +1,6 @@
 import json
-import test_tabs { css }
-import ../page_helpers { enter, offer, open_deal, shares, small_plan }
+import test_tabs { css, open_tab }
+import ../page_helpers { clicks_until_disabled, enter, offer, open_deal, shares, small_plan }
 import ../rules/fixtures { technician }
 
 with test_tabs
@@ -35,4 +35,12 @@ test "a deal doesn't bring back the recovery of a cost that another tab has just
   tab.store(:local, "plan", json.encode(theirs), is_heard: false)
   tab.click(each("Remove Commission", "Copy this deal"))
   expect not tab.has_text(css(".statement"), "Recover")
+}
+
+test "there's room for sixty costs, between the two sides" {
+  set_time_limit(2m)
+  tab = open_tab("/")
+  tab.click("Costs")
+  expect clicks_until_disabled(tab, "Add a venue cost") == 53
+  expect tab.is_disabled("Add a company cost")
 }

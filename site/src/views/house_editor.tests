@@ -1,5 +1,5 @@
 import test_tabs { BrowserTab, css, open_tab }
-import ../page_helpers { enter, offer, open_deal }
+import ../page_helpers { clicks_until_disabled, enter, offer, open_deal }
 
 with test_tabs
 
@@ -61,4 +61,10 @@ test "a double click on Remove leaves the next price alone" {
   tab.click("House")
   tab.double_click("Remove Previews")
   expect tab.is_visible("The Last Tram to Leith (a sample) · 120 seats · 21 shows")
+}
+
+test "there's room for twelve prices and twelve discounts" {
+  tab = open_tab("/")
+  tab.click("House")
+  expect clicks_until_disabled(tab, each("Add a price", "Add a discount")) == 9
 }

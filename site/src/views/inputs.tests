@@ -1,4 +1,4 @@
-import test_tabs { css, open_tab, role }
+import test_tabs { BrowserTab, css, open_tab, role }
 import ../page_helpers { enter, offer, open_deal }
 
 with test_tabs
@@ -49,4 +49,33 @@ test "one that reads plainly is saved" {
   enter(tab, "Guaranteed minimum", typed)
   tab.reload()
   expect tab.value("Guaranteed minimum") == saved
+}
+
+// `taken` is what's typed and what it's saved as. `refused` then has to leave that as it is.
+fn expect_limit(tab: BrowserTab, field: Str, taken: (Str, Str), refused: Str, reason: Str) {
+  enter(tab, field, taken.0)
+  expect tab.value(role(:field, field)) == taken.1 and not tab.has_text(css("body"), "has to be")
+  enter(tab, field, refused)
+  expect tab.value(role(:field, field)) == taken.1 and tab.is_visible("{field} has to be {reason}.")
+}
+
+test "a guarantee may be up to £10,000,000, and can't be blank" {
+  (most, refused) = ("10,000,000", each("10,000,000.01", ""))
+  reason = "in pounds and pence, from £0 to £10,000,000"
+  expect_limit(open_tab("/"), "Guaranteed minimum", (most, most), refused, reason)
+}
+
+test "a ticket's price, or a fee on each, may be up to £1,000" {
+  tab = open_tab("/")
+  tab.type("Basis of Box office commission", "on each ticket")
+  (part, field) = each(("House", "Previews full price"), ("Terms", "Box office commission"))
+  tab.click(role(:tab, part))
+  expect_limit(tab, field, ("1,000", "1,000"), "1,000.01", "in pounds and pence, from £0 to £1,000")
+}
+
+test "a price has from 1 to 200 whole shows" {
+  tab = open_tab("/")
+  tab.click("House")
+  (taken, refused) = (each(("200", "200"), ("4.00", "4")), each("0", "201", "4.5"))
+  expect_limit(tab, "Previews shows", taken, refused, "a whole number from 1 to 200")
 }

@@ -214,6 +214,7 @@ test "a button makes an ordinary move to the nearest guarantee that suits" {
   nearest = "4.8% fee, £4,750 at 45.13% then 35.13%"
   expect terms_shown(tab) == nearest and tab.value("Step 1 threshold") == "20,000"
   expect tab.is_focused(trade_slider)
+    and tab.has_text(css(".verdict"), "£8,834.44, against £8,833.44")
   expect tab.is_visible("As it stands, this deal crosses no red line.") and button(tab) is none
   expect findings(tab) == stretch
   ending = each("Put it back", "Undo", "Keep it", "Save as a new deal")

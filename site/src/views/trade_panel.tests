@@ -87,6 +87,16 @@ test "a new forecast leaves a trade out of date, until the next move" {
   expect terms_shown(tab) == first_offer and not tab.is_visible("Put it back")
 }
 
+test "so does removing a cost that it recovered" {
+  tab = open_traded()
+  for step in ["Costs", "Remove Technician", "Terms"] { tab.click(step) }
+  expect tab.is_visible("Removed Technician, and its recovery from 2 deals.")
+  expect terms_shown(tab) == traded_offer
+  expect verdict_on(tab).starts_with(
+    "This trade is out of date: the venue expects £8,127.97, against £7,892.95 with £7,000 guaranteed."
+  )
+}
+
 test "a trade isn't out of date while it would give the same rates" {
   tab = open_traded()
   holds = verdict_on(tab)
