@@ -3,11 +3,11 @@ import storage
 import extra/undo { History }
 import widgets/toasts
 import ./rules/break_even { milestones, ticket_limit }
-import ./rules/deal { Terms }
+import ./rules/deal { Deal, DealId, Terms, max_deals }
 import ./rules/money { rounded }
-import ./rules/plan { Deal, DealId, Plan, max_deals }
+import ./rules/names { Name }
+import ./rules/plan { Plan }
 import ./rules/risk { Risks, risks_under }
-import ./rules/run { Name }
 import ./sample { sample_plan }
 
 var history = History<Plan>.new(max_steps: 200)

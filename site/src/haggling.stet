@@ -1,11 +1,10 @@
 // The chosen deal's trade. The plan keeps the terms that it began from.
 import ./desk
 import ./numbers { pounds }
-import ./rules/deal { Terms, guarantee_in, scale_in }
+import ./rules/deal { Deal, DealId, Terms, guarantee_in, scale_in }
 import ./rules/forecast { Forecast }
 import ./rules/money { Amount }
 import ./rules/notches { notches_for }
-import ./rules/plan { Deal, DealId }
 import ./rules/run { Run }
 
 pub live start = desk.current.starting_terms(desk.deal)

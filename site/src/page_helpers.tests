@@ -1,12 +1,12 @@
 // What the tests of the page share: plans to open it on, and ways to fill it in and read it.
 import json
 import test_tabs { BrowserTab, css, open_blank_tab, open_tab, role }
-import ./rules/deal { Clause }
+import ./rules/deal { Clause, Deal }
 import ./rules/fixtures {
   commission, guarantee, numbered, percentage, recovery, small_run, technician,
 }
 import ./rules/forecast { Forecast }
-import ./rules/plan { Deal, Plan }
+import ./rules/plan { Plan }
 import ./rules/run { Cost, Run }
 
 pub fn offer() -> List<Clause> {

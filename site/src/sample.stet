@@ -1,7 +1,7 @@
 // The negotiation that a first visit opens with. Its show and its figures are made up.
-import ./rules/deal { Clause, Fee, Guarantee, Recovery, Term }
+import ./rules/deal { Clause, Deal, Fee, Guarantee, Recovery, Term }
 import ./rules/forecast { Forecast }
-import ./rules/plan { Deal, Plan }
+import ./rules/plan { Plan }
 import ./rules/run { Cost, Discount, Price, Run }
 import ./rules/scale { Scale, Step }
 

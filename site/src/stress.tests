@@ -3,12 +3,12 @@ import json
 import test_tabs { BrowserTab, css, open_tab }
 import ./audit { audience_slider, expect_sound }
 import ./page_helpers { enter, offer, open_plan, plan_for, shares }
+import ./rules/deal { Deal }
 import ./rules/fixtures { busy_terms, small_run }
 import ./rules/forecast { Forecast }
-import ./rules/plan { Deal, Plan }
+import ./rules/plan { Plan }
 import ./rules/red_lines { Limits, RedLines }
 import ./rules/run { Price, Run }
-import ./sample { sample_plan }
 
 with test_tabs
 

@@ -1,6 +1,7 @@
-// A deal is a stack of terms. settlement.stet says what each one pays.
+// A deal, which is a named stack of terms, and the edits to those. settlement.stet says what each
+// term pays.
 import ./money { Amount, Rate, TicketAmount }
-import ./run { Id, Name }
+import ./names { Id, Name, free_id }
 import ./scale { Scale }
 
 // How an outside fee is worked out.
@@ -63,4 +64,45 @@ pub fn Term.recovers(self, cost: Id) -> Bool {
   claim result == any cap: Amount? { @clause == :recovery(Recovery { cost, cap }) }
 
   @clause is :recovery(recovery) and recovery.cost == cost
+}
+
+// There's a colour for each id, and more lines than this would crowd the chart.
+pub const max_deals = 6
+pub type DealId = Int where 0 <= it < max_deals
+
+pub data Deal { key id: DealId, name: Name, terms: Terms }
+
+pub type Deals = List<Deal>
+  where it.size >= 1 and every i in 0..it.size {
+    every j in 0..i { it[i].id != it[j].id }
+  }
+
+pub fn Deal.can_take(self, clause: Clause) -> Bool {
+  @terms.size < max_terms and not @terms.any(term => repeats(term.clause, clause))
+}
+
+table usual_place(clause: Clause) -> Int {
+  :fee(_)        => 1
+  :guarantee(_)  => 2
+  :recovery(_)   => 3
+  :percentage(_) => 4
+}
+
+// A new term goes where its kind usually does, and can be moved from there.
+pub fn Deal.add_term(edit self, clause: Clause) {
+  require @can_take(clause)
+
+  // The other terms stay as they were, in their order.
+  claim any at in 0..@terms.size {
+    @terms[at].clause == clause and @terms.without(at) == old @terms
+  }
+
+  at = @terms.find_where(term => usual_place(term.clause) > usual_place(clause)) else @terms.size
+  @terms.insert(at, Term { id: free_id(@terms.map(term => Int(term.id))), clause })
+}
+
+pub fn Deal.remove_term(edit self, id: Id) { @terms.retain(term => term.id != id) }
+
+pub fn Deal.reword(edit self, id: Id, clause: Clause) {
+  @terms = @terms.map(term => if term.id == id { Term { id, clause } } else { term })
 }

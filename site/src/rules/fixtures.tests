@@ -2,7 +2,8 @@
 import random
 import ./deal { Charge, Clause, Fee, Guarantee, Recovery, Term }
 import ./money { Amount, Percentage, Pounds, Rate }
-import ./run { Cost, Id, Price, Run }
+import ./names { Id }
+import ./run { Cost, Price, Run }
 import ./scale { Scale, Step }
 
 pub const technician = 1

@@ -1,23 +1,14 @@
 // Everything that's saved: the run, its forecast, the deals, where their trades began, and the red
 // lines.
 import json { Json }
-import ./deal { Clause, Term, Terms, guarantee_in, max_terms, repeats }
+import ./deal { Deal, DealId, Deals, Terms, guarantee_in, max_deals }
 import ./forecast { Forecast }
 import ./money { Amount }
+import ./names { Id, Name, free_id, unused_name }
 import ./red_lines { RedLines }
-import ./run { Cost, Discounts, Id, Name, Prices, Run, Seats, Side }
+import ./run { Cost, Discounts, Prices, Run, Seats, Side }
+import ./strays { deal_without_strays, fits, loses_only_strays, without_strays }
 import ./trade { traded }
-
-// There's a colour for each id, and more lines than this would crowd the chart.
-pub const max_deals = 6
-pub type DealId = Int where 0 <= it < max_deals
-
-pub data Deal { key id: DealId, name: Name, terms: Terms }
-
-pub type Deals = List<Deal>
-  where it.size >= 1 and every i in 0..it.size {
-    every j in 0..i { it[i].id != it[j].id }
-  }
 
 // For each deal that's being traded, `trades` has the terms that it began from.
 pub type Plan {
@@ -27,14 +18,9 @@ pub type Plan {
   trades: Map<DealId, Terms> = Map(),
   pub readonly red_lines: RedLines = RedLines {},
 }
-  // Every recovery names one of the run's costs. A stray one would attach itself to the next cost
-  // that's given its id.
+  // Every recovery names one of the run's costs.
   claim every deal in @deals {
-    every term in deal.terms {
-      if term.clause is :recovery(recovery) {
-        any cost in @run.costs { cost.id == recovery.cost }
-      }
-    }
+    every term in deal.terms { fits(term, @run.costs) }
   }
   // A trade can't outlive its deal, or a cost that it would recover, and pass to the next one.
   claim every id, terms in @trades {
@@ -57,42 +43,7 @@ pub fn Plan.new(run: Run, forecast: Forecast, deals: Deals) -> Plan {
   claim result.run == run and result.forecast == forecast and result.deals.size == deals.size
   claim every i, deal in deals { loses_only_strays(deal, result.deals[i], run.costs) }
 
-  Plan { run, forecast, deals: deals.map(deal => deal.recovering_only(run.costs)) }
-}
-
-spec fn loses_only_strays(before: Deal, after: Deal, costs: [Cost]) -> Bool {
-  after.id == before.id
-    and after.name == before.name
-    and after.terms == before.terms.filter(term => fits(term, costs))
-}
-
-spec fn fits(term: Term, costs: [Cost]) -> Bool {
-  if term.clause is :recovery(recovery) {
-    any cost in costs { cost.id == recovery.cost }
-  } else {
-    true
-  }
-}
-
-// The same deal, less its recoveries of any other cost.
-fn Deal.recovering_only(self, costs: [Cost]) -> Deal {
-  claim loses_only_strays(self, result, costs)
-
-  Deal { ..self, terms: @terms.filter(term => not is_stray(term, costs)) }
-}
-
-fn is_stray(term: Term, costs: [Cost]) -> Bool {
-  term.clause is :recovery(recovery) and not costs.any(cost => cost.id == recovery.cost)
-}
-
-// The smallest id that isn't taken.
-pub fn free_id(taken: [Int]) -> Int {
-  claim not taken.has(result)
-
-  var id = 0
-  while taken.has(id) { id += 1 }
-
-  id
+  Plan { run, forecast, deals: deals.map(deal => deal_without_strays(deal, run.costs)) }
 }
 
 pub fn Plan.set_title(edit self, title: Name) { @run.title = title }
@@ -140,9 +91,8 @@ pub fn Plan.remove_cost(edit self, id: Id) {
   }
 
   costs = @run.costs.filter(cost => cost.id != id)
-  @deals = @deals.map(deal => deal.recovering_only(costs))
-  @trades =
-    Map.of(@trades.keys(), deal => (deal, @trades[deal].filter(term => not term.recovers(id))))
+  @deals = @deals.map(deal => deal_without_strays(deal, costs))
+  @trades = Map.of(@trades.keys(), deal => (deal, without_strays(@trades[deal], costs)))
   @run.costs = costs
 }
 
@@ -163,56 +113,17 @@ pub fn Plan.replace_deal(edit self, edited: Deal) {
       == if was.id == edited.id and was.terms != kept { none } else { (old @trades).get(was.id) }
   }
 
-  new_deal = edited.recovering_only(@run.costs)
+  new_deal = deal_without_strays(edited, @run.costs)
   if @deal(edited.id)?.terms != new_deal.terms { @end_trade(edited.id) }
   @deals = @deals.map(deal => if deal.id == new_deal.id { new_deal } else { deal })
-}
-
-pub fn Deal.can_take(self, clause: Clause) -> Bool {
-  @terms.size < max_terms and not @terms.any(term => repeats(term.clause, clause))
-}
-
-table usual_place(clause: Clause) -> Int {
-  :fee(_)        => 1
-  :guarantee(_)  => 2
-  :recovery(_)   => 3
-  :percentage(_) => 4
-}
-
-// A new term goes where its kind usually does, and can be moved from there.
-pub fn Deal.add_term(edit self, clause: Clause) {
-  require @can_take(clause)
-
-  // The other terms stay as they were, in their order.
-  claim any at in 0..@terms.size {
-    @terms[at].clause == clause and @terms.without(at) == old @terms
-  }
-
-  at = @terms.find_where(term => usual_place(term.clause) > usual_place(clause)) else @terms.size
-  @terms.insert(at, Term { id: free_id(@terms.map(term => Int(term.id))), clause })
-}
-
-pub fn Deal.remove_term(edit self, id: Id) { @terms.retain(term => term.id != id) }
-
-pub fn Deal.reword(edit self, id: Id, clause: Clause) {
-  @terms = @terms.map(term => if term.id == id { Term { id, clause } } else { term })
 }
 
 pub fn Plan.add_deal(edit self, name: Name, terms: Terms) {
   require @deals.size < max_deals
 
   id = free_id(@deals.map(deal => Int(deal.id)))
-  @deals.push(Deal { id, name: @unused_name(name), terms }.recovering_only(@run.costs))
-}
-
-fn Plan.unused_name(self, wanted: Name) -> Name {
-  var name = wanted, number = 1
-  while @deals.any(deal => deal.name == name) {
-    number += 1
-    name = "{wanted.first_bytes(200)} {number}"
-  }
-
-  name
+  new_deal = Deal { id, name: unused_name(name, @deals.map(deal => deal.name)), terms }
+  @deals.push(deal_without_strays(new_deal, @run.costs))
 }
 
 pub fn Plan.remove_deal(edit self, id: DealId) {

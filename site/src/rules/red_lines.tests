@@ -1,5 +1,5 @@
 import ../sample { sample_plan }
-import ./plan { Deal }
+import ./deal { Deal }
 import ./run { Cost }
 
 test "no edit to the run, the forecast or a deal changes a red line" (lines: RedLines) {

@@ -1,7 +1,8 @@
 import ../sample { sample_plan }
+import ./deal { Deal }
 import ./fixtures { busy_terms, guarantee, numbered, percentage, small_run }
 import ./notches { notches_for }
-import ./plan { Deal, Plan }
+import ./plan { Plan }
 import ./red_lines { Limits }
 import ./run { Cost, Price, Side }
 import ./settlement { settle }

@@ -1,5 +1,6 @@
 // The facts about a run that hold whichever deal is struck: its seats, prices, discounts and costs.
 import ./money { Amount, Pounds, Rate, TicketAmount, max_ticket_amount, rounded, whole_rate }
+import ./names { Id, Name }
 
 pub table Side | label: Str {
   company      | "Company"
@@ -13,8 +14,6 @@ pub const max_prices = 12
 pub const max_discounts = 12
 pub const max_costs = 60
 
-pub type Name = Text where it.size <= 240
-pub type Id = Int where 0 <= it <= 1_000_000
 pub type Seats = Int where 1 <= it <= max_seats
 pub type Shows = Int where 1 <= it <= max_shows
 

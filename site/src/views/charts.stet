@@ -7,9 +7,8 @@ import ../chart_labels { Band, place_cursor_label, place_line_label, under_the_c
 import ../desk
 import ../haggling
 import ../numbers { about, pounds }
-import ../rules/deal { Term }
+import ../rules/deal { Deal, DealId, Term }
 import ../rules/money { Amount, Pounds }
-import ../rules/plan { Deal, DealId }
 import ../rules/run { Run, Sales, Side }
 import ../rules/settlement { outcome }
 import ./pressing

@@ -4,9 +4,9 @@ import extra/data_table
 import ../desk
 import ../numbers { about, percent_needed }
 import ../rules/break_even { milestones }
+import ../rules/deal { Deal, DealId }
 import ../rules/forecast { Forecast }
 import ../rules/money { Pounds }
-import ../rules/plan { Deal, DealId }
 import ../rules/run { Run, Side }
 import ./deal_bar { DealName }
 import ./risk_table { RiskTable }

@@ -3,7 +3,7 @@ import icons { Icon }
 import widgets/tabs
 import widgets/toasts
 import ../desk
-import ../rules/plan { DealId, max_deals }
+import ../rules/deal { DealId, max_deals }
 import ./inputs { AddButton, NameField }
 
 pub view DealBar() {

@@ -5,8 +5,8 @@ import icons { Icon }
 import widgets/toasts
 import ../numbers { Measure, percent, pounds, read_hundredths }
 import ../rules/money { Amount, Percentage, Pounds, Rate, max_amount, whole_rate }
+import ../rules/names { Name, max_name_characters }
 import ../rules/risk { Chance }
-import ../rules/run { Name }
 
 pub fn refuse(reason: Str) { toasts.show(reason, kind: :error) }
 
@@ -135,12 +135,12 @@ pub view NameField(label: Str, name: Text, on.set: Name, ...input) {
       return on.set(new_name)
     }
 
-    refuse("{label} has to have from 1 to 60 characters.")
+    refuse("{label} has to have from 1 to {max_name_characters} characters.")
   }
 
   <input
     class="name-field"
-    maxlength="60"
+    maxlength={max_name_characters}
     autocomplete="off"
     aria-label={label}
     value={name}

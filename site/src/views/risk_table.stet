@@ -4,8 +4,8 @@ import fields
 import extra/data_table
 import ../desk
 import ../numbers { exact }
+import ../rules/deal { Deal, DealId }
 import ../rules/money { Pounds }
-import ../rules/plan { Deal, DealId }
 import ../rules/risk { Risks }
 import ../wording { describe_crossings }
 import ./deal_bar { DealName }

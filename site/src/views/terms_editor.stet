@@ -5,7 +5,8 @@ import extra/sortable { Sortable }
 import widgets/menus
 import ../desk
 import ../rules/deal { Clause, Fee, Guarantee, Recovery, Term, repeats }
-import ../rules/run { Id, Side }
+import ../rules/names { Id }
+import ../rules/run { Side }
 import ../rules/scale { Scale }
 import ../wording { title_of }
 import ./clause_fields { ClauseFields }
