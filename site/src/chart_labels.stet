@@ -15,8 +15,8 @@ pub const under_the_chart = Band { top: 100.0, bottom: 130.0 }
 
 fn Band.overlaps(self, other: Band) -> Bool { @top < other.bottom and other.top < @bottom }
 
-// It's on the chart, and below the words "In debt".
-fn Band.has_room(self) -> Bool { @top >= debt_label_height and @bottom <= 100.0 }
+// The top of the chart doesn't count, since the words "In debt" are there.
+fn Band.is_on_chart(self) -> Bool { @top >= debt_label_height and @bottom <= 100.0 }
 
 // A label that reaches up or down from a depth.
 pub data Place { from: F64, is_below: Bool }
@@ -32,8 +32,8 @@ pub fn Place.line_band(self) -> Band { @band(line_label_height) }
 pub fn place_line_label(line: F64, dot: F64) -> Place {
   (under, over) = (Place { from: line, is_below: true }, Place { from: line, is_below: false })
   band = under.line_band()
-  is_blocked = band.top + line_label_gap < dot < band.bottom or not band.has_room()
-  if is_blocked and over.line_band().has_room() { over } else { under }
+  is_blocked = band.top + line_label_gap < dot < band.bottom or not band.is_on_chart()
+  if is_blocked and over.line_band().is_on_chart() { over } else { under }
 }
 
 // Near the top it goes below its dot, to keep clear of the caption. If its usual place is `taken`,
@@ -47,7 +47,7 @@ pub fn place_cursor_label(dot: F64, is_flipped: Bool, taken: Band?) -> Place {
     Place { from: in_the_way.top, is_below: false },
   ] {
     band = place.band(cursor_label_height)
-    if band.has_room() and not band.overlaps(in_the_way) { return place }
+    if band.is_on_chart() and not band.overlaps(in_the_way) { return place }
   }
 
   Place { from: in_the_way.bottom, is_below: true }

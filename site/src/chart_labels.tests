@@ -5,12 +5,12 @@ test "wherever the line and the dot are, the two labels are apart, and have room
     for dot_halves in 0..=200 {
       (line, dot) = (F64(line_halves) / 2.0, F64(dot_halves) / 2.0)
       label = place_line_label(line, dot)
-      expect label.from == line and label.line_band().has_room()
+      expect label.from == line and label.line_band().is_on_chart()
       for taken in [label.line_band(), under_the_chart] {
         place = place_cursor_label(dot, is_flipped, taken)
         band = place.band(cursor_label_height)
         expect not band.overlaps(taken) and (place.from - dot).abs() <= 32.0
-        expect band.has_room() or place == place_cursor_label(dot, is_flipped, none)
+        expect band.is_on_chart() or place == place_cursor_label(dot, is_flipped, none)
       }
     }
   }

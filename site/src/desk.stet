@@ -3,7 +3,7 @@ import storage
 import extra/undo { History }
 import widgets/toasts
 import ./rules/break_even { milestones, ticket_limit }
-import ./rules/deal { Deal, DealId, Terms, max_deals }
+import ./rules/deal { Deal, DealId, Terms, find_deal, max_deals }
 import ./rules/money { rounded }
 import ./rules/names { Name }
 import ./rules/plan { Plan }
@@ -19,9 +19,9 @@ var last_slider: Text? = none
 live saved = storage.slot("plan", sample_plan, on.outside_change: @history.clear())
 var chosen_id: DealId = 0
 
-pub live current = @saved.value
-
-// Slow figures read these parts and not the whole, so that a new red line doesn't redo them.
+// Views read the plan's parts and never the whole, so that a new red line doesn't redo slow
+// figures.
+live current = @saved.value
 pub live run = @current.run
 pub live deals = @current.deals
 pub live forecast = @current.forecast
@@ -32,12 +32,17 @@ pub live sellout = @run.sellout()
 pub live has_figures = @sellout.tickets <= ticket_limit
 
 // The chosen deal may have gone, by an undo or in another tab.
-pub live deal = @current.deals.first_where(other => other.id == @chosen_id) else @current.deals[0]
+pub live deal = find_deal(@deals, @chosen_id) else @deals[0]
 pub live turning_points = milestones(@deal.terms, @run)
 pub live risks = risks_of(@deal.terms)
 pub live crossings = @red_lines.crossed_by(@risks)
 
 pub fn risks_of(terms: Terms) -> Risks { risks_under(terms, @run, @forecast) }
+
+// These two are for haggling.stet, which is where a view asks about the chosen deal's trade.
+pub fn starting_terms(deal: Deal) -> Terms { @current.starting_terms(deal) }
+
+pub fn is_out_of_date(deal: Deal) -> Bool { @current.is_out_of_date(deal) }
 
 pub fn choose(id: DealId) { @chosen_id = id }
 
@@ -47,7 +52,7 @@ var picked: (Int, Int)? = none
 pub live audience = if @picked is some((tickets, capacity)) {
   rounded(tickets * @sellout.tickets, capacity)
 } else {
-  @sellout.tickets_at(@current.forecast.likeliest)
+  @sellout.tickets_at(@forecast.likeliest)
 }
 
 pub live sales = @sellout.sales(@audience)
@@ -61,6 +66,13 @@ pub live can_undo = @history.can_undo()
 pub live can_redo = @history.can_redo()
 pub live is_unreadable = @saved.is_unreadable
 pub live has_own_work = @current != sample_plan
+
+pub fn plan_to_send() -> Plan { @current.as_sent() }
+
+// Red lines are kept, so they aren't work that a link would replace.
+pub fn would_lose_work(sent: Plan) -> Bool {
+  @current != @current.after_opening(sample_plan) and @current != @current.after_opening(sent)
+}
 
 // A tab that was frozen can miss another's save. Each change is worked out from what's on the
 // screen, so one that's made then would erase the other tab's work.
@@ -96,13 +108,13 @@ pub fn change_deal(make_change: fn(edit Deal), slider: Text? = none) -> ignorabl
   change(plan => plan.replace_deal(next), slider: slider)
 }
 
-pub live has_room = @current.deals.size < max_deals
+pub live can_add_deal = @deals.size < max_deals
 
 pub fn add_deal(name: Name, terms: Terms) {
   if change(plan => plan.add_deal(name, terms)) { choose_newest() }
 }
 
-pub fn choose_newest() { choose(@current.deals[@current.deals.size - 1].id) }
+pub fn choose_newest() { choose(@deals[@deals.size - 1].id) }
 
 pub fn step_back() {
   if missed_a_save() { return }

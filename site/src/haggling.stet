@@ -7,7 +7,7 @@ import ./rules/money { Amount }
 import ./rules/notches { notches_for }
 import ./rules/run { Run }
 
-pub live start = desk.current.starting_terms(desk.deal)
+pub live start = desk.starting_terms(desk.deal)
 pub live can_trade = guarantee_in(@start) is not none and scale_in(@start) is not none
 pub live has_moved = @start != desk.deal.terms
 pub live starting_risks = desk.risks_of(@start)
@@ -19,7 +19,7 @@ data Move { refused: Amount?, left_at: (Terms, Deal, Run, Forecast) }
 var moves = Map<DealId, Move>()
 
 live latest: Move? = @moves.get(desk.deal.id)
-live situation = (@start, desk.deal, desk.run, desk.current.forecast)
+live situation = (@start, desk.deal, desk.run, desk.forecast)
 
 // A move's answer only stands until something changes.
 live standing = if @latest?.left_at == @situation { @latest } else { none }
@@ -28,7 +28,7 @@ pub live refused = @standing?.refused
 
 // A move that has just been made is up to date, so the slider doesn't search twice.
 live is_just_made = @standing is not none and @refused is none
-pub live is_out_of_date = not @is_just_made and desk.current.is_out_of_date(desk.deal)
+pub live is_out_of_date = not @is_just_made and desk.is_out_of_date(desk.deal)
 
 pub fn offer(guarantee: Amount) {
   deal = copy desk.deal

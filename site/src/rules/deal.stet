@@ -77,6 +77,8 @@ pub type Deals = List<Deal>
     every j in 0..i { it[i].id != it[j].id }
   }
 
+pub fn find_deal(deals: [Deal], id: DealId) -> Deal? { deals.first_where(deal => deal.id == id) }
+
 pub fn Deal.can_take(self, clause: Clause) -> Bool {
   @terms.size < max_terms and not @terms.any(term => repeats(term.clause, clause))
 }

@@ -1,7 +1,7 @@
 // Everything that's saved: the run, its forecast, the deals, where their trades began, and the red
 // lines. Its parts, in plan/, have all that can be done to it.
 import json { Json }
-import ./deal { Deal, DealId, Deals, Terms, guarantee_in, max_deals }
+import ./deal { Deal, DealId, Deals, Terms, find_deal, guarantee_in, max_deals }
 import ./forecast { Forecast }
 import ./money { Amount }
 import ./names { Id, Name, free_id, unused_name }

@@ -46,7 +46,7 @@ view CostRow(cost: Cost) {
 fn save(cost: Cost) { desk.change(plan => plan.replace_cost(cost)) }
 
 fn remove(cost: Cost) {
-  affected = desk.current.deals.count(deal => deal.terms.any(term => term.recovers(cost.id)))
+  affected = desk.deals.count(deal => deal.terms.any(term => term.recovers(cost.id)))
   if not desk.change(plan => plan.remove_cost(cost.id)) { return }
   if affected > 0 {
     toasts.show("Removed {cost.name}, and its recovery from {affected.with_noun("deal", "deals")}.")

@@ -3,7 +3,7 @@ import icons { Icon }
 import widgets/tabs
 import widgets/toasts
 import ../desk
-import ../rules/deal { DealId, max_deals }
+import ../rules/deal { DealId, find_deal, max_deals }
 import ./inputs { AddButton, NameField }
 
 pub view DealBar() {
@@ -11,13 +11,13 @@ pub view DealBar() {
     <tabs.Tabs
       id="deals"
       aria-label="Saved deals"
-      items={desk.current.deals.map(deal => deal.id)}
+      items={desk.deals.map(deal => deal.id)}
       selected={desk.deal.id}
       on.select={desk.choose(value)}
     >
       view label(id) { <DealName id={id}/> }
     </tabs.Tabs>
-    if desk.has_room {
+    if desk.can_add_deal {
       <AddButton label="New deal" on.click={desk.add_deal("Untitled deal", [])}/>
     } else {
       <small class="muted">"{max_deals} of {max_deals} deals"</small>
@@ -27,7 +27,7 @@ pub view DealBar() {
 
 // A deal's name, after a sample of its line on the charts.
 pub view DealName(id: DealId) {
-  deal = desk.current.deals.first_where(other => other.id == id) else return
+  deal = find_deal(desk.deals, id) else return
 
   <span class="deal-name deal-{id}">{deal.name}</span>
 }
@@ -43,7 +43,7 @@ pub view DealHeading() {
       class="ghost icon"
       aria-label="Copy this deal"
       data-tip="Copy this deal"
-      disabled={not desk.has_room}
+      disabled={not desk.can_add_deal}
       on.click={desk.add_deal(desk.deal.name, desk.deal.terms)}
     >
       <Icon name={icons.copy_plus}/>
@@ -52,7 +52,7 @@ pub view DealHeading() {
       class="ghost icon"
       aria-label="Delete this deal"
       data-tip="Delete this deal"
-      disabled={desk.current.deals.size == 1}
+      disabled={desk.deals.size == 1}
       on.click={delete_deal()}
     >
       <Icon name={icons.trash_2}/>

@@ -6,22 +6,24 @@ import ../rules/run { Fullness, Side }
 import ./sliders { Slider }
 
 pub view ForecastEditor() {
-  live guess = desk.current.forecast
-
   fn expected(side: Side) -> Text {
-    about(@guess.expected_income(desk.deal.terms, desk.run, side))
+    about(desk.forecast.expected_income(desk.deal.terms, desk.run, side))
   }
 
   <p class="hint">
     "How full will the run be, on average? Expected income weighs every audience from the worst case to the best, and gives most weight to the likeliest."
   </p>
-  <Case label="Worst case" fullness={@guess.worst} moved={(from, to) => from.with_worst(to)}/>
+  <Case
+    label="Worst case"
+    fullness={desk.forecast.worst}
+    moved={(from, to) => from.with_worst(to)}
+  />
   <Case
     label="Likeliest"
-    fullness={@guess.likeliest}
+    fullness={desk.forecast.likeliest}
     moved={(from, to) => from.with_likeliest(to)}
   />
-  <Case label="Best case" fullness={@guess.best} moved={(from, to) => from.with_best(to)}/>
+  <Case label="Best case" fullness={desk.forecast.best} moved={(from, to) => from.with_best(to)}/>
   if desk.has_figures {
     <p class="summary">
       "Under this deal the venue can expect {expected(:venue)} and the company "

@@ -7,7 +7,6 @@ import widgets/toasts
 import ../desk
 import ../link { link_to, marker, plan_in }
 import ../rules/plan { Plan }
-import ../sample { sample_plan }
 
 // The clipboard is behind a port of our own, since a test can't make the browser's refuse a copy.
 pub port Copier {
@@ -29,7 +28,7 @@ pub view ShareButton() {
   action copy_link() {
     skip if running
 
-    address = link_to(desk.current, browser.window.location.href)
+    address = link_to(desk.plan_to_send(), browser.window.location.href)
     if await Copier.write(address) is :copied {
       toasts.show("Link copied. It shows every deal, and both sides’ costs.", kind: :success)
     } else {
@@ -49,12 +48,6 @@ pub view ShareButton() {
   }
 }
 
-// Red lines are kept, so they aren't work that a link would replace.
-fn would_lose_work(sent: Plan) -> Bool {
-  desk.current != desk.current.after_opening(sample_plan)
-    and desk.current != desk.current.after_opening(sent)
-}
-
 pub view LinkOpener() {
   // A plan from a link waits here if opening it would replace someone's work.
   var waiting: Plan? = none
@@ -70,7 +63,7 @@ pub view LinkOpener() {
     if not router.fragment().starts_with(marker) { return }
     match plan_in(router.fragment()) {
       none => toasts.show("That link is cut short or damaged, so it wasn’t opened.", kind: :error)
-      some(sent) if would_lose_work(sent) => @waiting = sent
+      some(sent) if desk.would_lose_work(sent) => @waiting = sent
       some(sent) => accept(sent)
     }
 

@@ -27,7 +27,7 @@ pub view TradePanel() {
           <button class="ghost small" on.click={haggling.keep()}>"Keep it"</button>
           <button
             class="primary small"
-            disabled={not desk.has_room}
+            disabled={not desk.can_add_deal}
             on.click={haggling.save_as_new()}
           >
             "Save as a new deal"

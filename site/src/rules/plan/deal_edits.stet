@@ -27,7 +27,7 @@ pub fn Plan.replace_deal(edit self, edited: Deal) {
   }
 
   new_deal = deal_without_strays(edited, @run.costs)
-  if @deal(edited.id)?.terms != new_deal.terms { @end_trade(edited.id) }
+  if find_deal(@deals, edited.id)?.terms != new_deal.terms { @end_trade(edited.id) }
   @deals = @deals.map(deal => if deal.id == new_deal.id { new_deal } else { deal })
 }
 
@@ -35,5 +35,3 @@ pub fn Plan.remove_deal(edit self, id: DealId) {
   @end_trade(id)
   @deals.retain(deal => deal.id != id)
 }
-
-fn Plan.deal(self, id: DealId) -> Deal? { @deals.first_where(deal => deal.id == id) }
