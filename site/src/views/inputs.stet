@@ -3,10 +3,11 @@
 import browser
 import icons { Icon }
 import widgets/toasts
-import ../numbers { Measure, percent, pounds, read_hundredths }
-import ../rules/money { Amount, Percentage, Pounds, Rate, max_amount, whole_rate }
+import ../numbers { bare_percent, bare_pounds }
+import ../rules/money { Amount, Percentage, Pounds, Rate, max_amount }
 import ../rules/names { Name, max_name_characters }
 import ../rules/risk { Chance }
+import ../typed_numbers { NumberKind }
 
 pub fn refuse(reason: Str) { toasts.show(reason, kind: :error) }
 
@@ -16,117 +17,98 @@ pub fn finish_typing() {
   if document.query_selector("input:focus:not([type=range])") is some(field) { field.blur() }
 }
 
-// It's also wide enough for `room_for`, so that it can keep still as its amount changes.
+// It's also wide enough for `widest`, so that it can keep still as its amount changes.
 pub view MoneyField(
   label: Str,
-  amount: Pounds,
+  amount: Amount,
   most: Pounds = max_amount,
-  room_for: Pounds = 0,
+  widest: Amount = 0,
   on.set: Pounds,
 ) {
-  fn enter(typed: Str) {
-    if read_hundredths(typed, :money) is some(pence) and pence <= most.units {
-      return on.set(Pounds.units(pence))
-    }
-
-    refuse("{label} has to be in pounds and pence, from £0 to {pounds(most)}.")
-  }
-
   <NumberField
     label={label}
-    text={pounds(amount).replace("£", "")}
-    room_for={pounds(room_for).replace("£", "")}
-    measure={:money}
-    on.enter={enter(value)}
+    kind={:money(most)}
+    text={bare_pounds(amount)}
+    widest={bare_pounds(widest)}
+    on.set={on.set(Pounds.units(value))}
   />
 }
 
 pub view RateField(label: Str, rate: Rate, on.set: Rate) {
-  fn enter(typed: Str) {
-    if read_hundredths(typed, :rate) is some(units) and units <= whole_rate {
-      return on.set(Percentage.units(units))
-    }
-
-    refuse("{label} has to be from 0% to 100%, with at most two decimals.")
-  }
-
   <NumberField
     label={label}
-    text={percent(rate).replace("%", "")}
-    measure={:rate}
-    on.enter={enter(value)}
+    kind={:rate}
+    text={bare_percent(rate)}
+    on.set={on.set(Percentage.units(value))}
   />
 }
 
 pub view CountField(label: Str, count: Int, least: Int = 1, most: Int, on.set: Int) {
-  fn enter(typed: Str) {
-    if read_hundredths(typed, :count) is some(units)
-        and units % 100 == 0
-        and least <= units / 100 <= most {
-      return on.set(units / 100)
-    }
-
-    refuse("{label} has to be a whole number from {least} to {most.with_commas()}.")
-  }
-
-  <NumberField label={label} text={count.with_commas()} measure={:count} on.enter={enter(value)}/>
-}
-
-// This field and the next are cleared by emptying them.
-pub view OptionalMoneyField(label: Str, amount: Amount?, on.set: Amount?) {
-  fn enter(typed: Str) {
-    if typed.is_blank() { return on.set(none) }
-    if read_hundredths(typed, :money) is some(pence) and pence <= max_amount.units {
-      return on.set(Pounds.units(pence))
-    }
-
-    refuse("{label} has to be blank, or in pounds and pence, from £0 to {pounds(max_amount)}.")
-  }
-
   <NumberField
     label={label}
-    text={amount.map(it => pounds(it).replace("£", "")) else ""}
-    measure={:money}
-    on.enter={enter(value)}
+    kind={:count(least, most)}
+    text={count.with_commas()}
+    on.set={on.set(value)}
+  />
+}
+
+pub view OptionalMoneyField(label: Str, amount: Amount?, on.set: Amount?) {
+  <NumberField
+    label={label}
+    kind={:money(max_amount)}
+    text={amount.map(it => bare_pounds(it)) else ""}
+    is_optional
+    on.set={on.set(Pounds.units(value))}
+    on.clear={on.set(none)}
   />
 }
 
 pub view OptionalChanceField(label: Str, chance: Chance?, on.set: Chance?) {
-  fn enter(typed: Str) {
-    if typed.is_blank() { return on.set(none) }
-    if read_hundredths(typed, :rate) is some(units) and units % 100 == 0 and units <= whole_rate {
-      return on.set(units / 100)
-    }
-
-    refuse("{label} has to be blank, or a whole percentage from 0% to 100%.")
-  }
-
   <NumberField
     label={label}
+    kind={:chance}
     text={chance.map(it => "{it}") else ""}
-    measure={:rate}
-    on.enter={enter(value)}
+    is_optional
+    on.set={on.set(value)}
+    on.clear={on.set(none)}
   />
 }
 
-// In digits. A comma or a point is about half as wide as one.
-fn width_of(number: Str) -> F64 {
-  F64(number.size + number.bytes.count(byte => byte.is_digit())) / 2.0
-}
+// The fields above only give its number a type. An optional one is cleared by emptying it.
+view NumberField(
+  label: Str,
+  kind: NumberKind,
+  text: Text,
+  widest: Str = "",
+  is_optional: Bool = false,
+  on.set: Int,
+  on.clear,
+) {
+  fn enter(typed: Str) {
+    if is_optional and typed.is_blank() { return on.clear() }
+    if kind.read(typed) is some(number) { return on.set(number) }
+    refuse("{label} has to be {if is_optional { "blank, or " } else { "" }}{kind.describe()}.")
+  }
 
-view NumberField(label: Str, text: Text, room_for: Str = "", measure: Measure, on.enter: Text) {
+  measure = kind.measure()
+
   <span class="input number-field" class.money={measure == :money}>
     {measure.prefix}
     <input
       inputmode="decimal"
       autocomplete="off"
       aria-label={label}
-      style.min-width="{max(width_of(text), width_of(room_for)) + 0.25}ch"
+      style.min-width="{max(width_of(text), width_of(widest)) + 0.25}ch"
       value={text}
-      on.change={on.enter(value)}
+      on.change={enter(value)}
     />
     {measure.suffix}
   </span>
+}
+
+// In digits. A comma or a point is about half as wide as one.
+fn width_of(number: Str) -> F64 {
+  F64(number.size + number.bytes.count(byte => byte.is_digit())) / 2.0
 }
 
 pub view NameField(label: Str, name: Text, on.set: Name, ...input) {

@@ -62,7 +62,7 @@ view Seesaw(guarantee: Amount, scale: Scale) {
       <MoneyField
         label="Guarantee to trade"
         amount={guarantee}
-        room_for={Pounds(haggling.notches.last())}
+        widest={Pounds(haggling.notches.last())}
         on.set={haggling.offer(value)}
       />
     </label>
