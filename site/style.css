@@ -87,7 +87,7 @@ main { padding: 0 var(--gutter) 3rem }
   hgroup p { font-size: 0.85rem; color: var(--muted-foreground) }
 }
 
-input[type="range"] { width: 100% }
+.slider, .slider input { width: 100% }
 .loss { color: var(--debt) }
 .working { display: block; font-weight: 400; color: var(--muted-foreground) }
 

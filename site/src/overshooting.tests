@@ -5,6 +5,7 @@ import test_tabs { BrowserTab, css, role }
 import ./gestures { Control, forecast_shown, open_sample, point_on }
 import ./rules/forecast { Forecast }
 import ./sample { sample_plan }
+import ./views/sliders { half_thumb_pixels }
 
 with test_tabs
 
@@ -17,7 +18,7 @@ fn hold_at(
   by_finger: Bool = false,
 ) {
   (target, (width, y)) = (control.target, point_on(tab, control, 1.0))
-  x = 8.0 + (width - 16.0) * F64(percent) / 100.0
+  x = half_thumb_pixels + (width - 2.0 * half_thumb_pixels) * F64(percent) / 100.0
   if not by_finger {
     tab.point_at(target, x, y)
     if is_first { tab.pointer_down() }

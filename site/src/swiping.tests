@@ -153,6 +153,13 @@ test "the keys move a slider after a swipe from it" {
   expect tab.value("Guaranteed minimum") == "6,950"
 }
 
+test "a slider goes on showing its value after a swipe from it" {
+  tab = open_sample(phone_width: 360)
+  _ = swipe_up(tab, :trade, 0.3)
+  enter(tab, "Guarantee to trade", "2000")
+  expect tab.value(trade_slider) == "2000"
+}
+
 test "a finger moves a term by resting on its handle first, or by tapping it and then a place" {
   set_time_limit(2m)
   (tab, handle) = (open_sample(phone_width: 360), "Move Box office commission")

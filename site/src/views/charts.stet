@@ -11,7 +11,7 @@ import ../rules/deal { Deal, DealId, Term }
 import ../rules/money { Amount, Pounds }
 import ../rules/run { Run, Sales, Side }
 import ../rules/settlement { outcome }
-import ./pressing
+import ./pressing { Pressable }
 
 // `profits` has one for each percentage of the seats, from 0 to 100.
 data Curve { deal: DealId, profits: List<Pounds> }
@@ -138,36 +138,22 @@ view Drawing(
 }
 
 view Plot(label: Str, children: view()) {
-  live press = pressing.press(on.tap: pick(value))
+  live press = pressing.press(on.tap: pick(value), on.drag: pick(value), on.release: pick(value))
 
   fn pick(event: PointerEvent) {
     capacity = desk.sellout.tickets
     desk.pick_audience((event.x / event.width * F64(capacity)).round().to_int_clamped(0, capacity))
   }
 
-  <div
+  <Pressable
+    press={@press}
     class="plot deal-{desk.deal.id}"
     role="img"
     aria-label={label}
-    on.pointerdown={
-      @press.pointer_down(event)
-      if @press.is_pressing { pick(event) }
-    }
-    on.pointermove={
-      @press.pointer_move(event)
-      if @press.is_pressing { pick(event) }
-    }
-    on.pointerup={
-      // A typed audience is saved after a finger's first move, which may be its only one.
-      if @press.is_pressing { pick(event) }
-      @press.pointer_up(event)
-    }
-    on.lostpointercapture={@press.after_pointer_up()}
-    on.pointercancel={@press.pointer_cancel()}
-    on.touchstart={@press.touch_start(event.handle)}
+    on.pointermove={@press.pointer_move(event)}
   >
     children()
-  </div>
+  </Pressable>
 }
 
 view Grid(heights: Axis) {

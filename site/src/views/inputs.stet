@@ -1,6 +1,5 @@
 // The editors' fields. Each reports a value when it's left or Enter is pressed. One that's given
 // something it can't take says why, and goes back to what it held.
-import browser
 import icons { Icon }
 import widgets/toasts
 import ../numbers { bare_percent, bare_pounds }
@@ -10,12 +9,6 @@ import ../rules/risk { Chance }
 import ../typed_numbers { NumberKind }
 
 pub fn refuse(reason: Str) { toasts.show(reason, kind: :error) }
-
-// Has the field that's being typed in report its value, once the running handler has ended. Stet
-// does that before a mouse's `on.pointerdown`, but not before a finger's.
-pub fn finish_typing() {
-  if document.query_selector("input:focus:not([type=range])") is some(field) { field.blur() }
-}
 
 // It's also wide enough for `widest`, so that it can keep still as its amount changes.
 pub view MoneyField(

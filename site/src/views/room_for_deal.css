@@ -1,5 +1,4 @@
-/* The thumb's middle stops half its width from each end, so the marks do too. */
-.marks { position: relative; flex-basis: 100%; height: 0.4rem; margin: 0 0.5rem 0.15rem }
+.marks { position: relative; flex-basis: 100%; height: 0.4rem; margin-bottom: 0.15rem }
 .marks span { position: absolute; inset-block: 0; box-sizing: content-box; margin-left: -1px; padding-inline: 1px; border-radius: 1px; background: var(--suits) }
 
 .room { order: 2; display: grid; gap: 0.4rem; margin-top: 0.4rem; padding: 0.7rem 0.9rem; border-radius: var(--radius); font-size: 0.9rem; background: var(--paper) }

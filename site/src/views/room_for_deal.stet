@@ -7,15 +7,17 @@ import ../rules/room { Trials, stretches }
 import ../rules/run { Side }
 import ../searching
 import ../wording { describe_crossings, describe_stretches }
+import ./sliders { half_thumb_rems }
 
 // How far along the slider a guarantee is, as a percentage.
 fn along(guarantee: Amount) -> F64 {
   F64(guarantee) * 100.0 / F64(max(haggling.notches.last(), 1))
 }
 
-// The words say the same, so a screen reader can skip these.
+// They stop where the thumb's middle does. The words say the same, so a screen reader can skip
+// them.
 pub view Marks() {
-  <div class="marks" aria-hidden="true">
+  <div class="marks" aria-hidden="true" style.margin-inline="{half_thumb_rems}rem">
     for at, stretch in searching.suiting key at {
       <span
         style.left="{along(stretch.low)}%"

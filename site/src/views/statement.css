@@ -35,5 +35,5 @@ dt + dd { white-space: nowrap }
 }
 
 @media print {
-  .controls, .statement > :global(input) { display: none }
+  .controls, .statement > :global(.slider) { display: none }
 }

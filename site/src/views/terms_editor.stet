@@ -12,6 +12,7 @@ import ../wording { title_of }
 import ./clause_fields { ClauseFields }
 import ./deal_bar { DealHeading }
 import ./inputs { RemoveButton }
+import ./pressing { let_swipes_scroll }
 
 pub view TermsEditor() {
   <DealHeading/>
@@ -35,20 +36,6 @@ pub view TermsEditor() {
     </Sortable>
   }
   <AddTermMenu/>
-}
-
-const rest = 400ms
-var touched_at = Clock.monotonic()
-
-// The list stops a finger on a handle from scrolling, by cancelling its moves. So it isn't told of
-// those until the finger has rested, and a swipe is left to the browser, which calls off the drag.
-fn let_swipes_scroll(list: HTMLElement) {
-  list.on_touchstart(_ => @touched_at = Clock.monotonic(), passive: true)
-  list.on_touchmove(
-    event => if Clock.monotonic() - @touched_at < rest { event.stop_propagation() },
-    capture: true,
-    passive: true,
-  )
 }
 
 fn reorder(move: sortable.Move<Id>) {
