@@ -16,7 +16,7 @@ pub fn Axis.covering(amounts: [Pounds]) -> Axis {
 
 // This axis, extended if need be to take in a loss. It's none if that would squash the curves.
 pub fn Axis.taking_in(self, loss: Amount) -> Axis? {
-  // The scale stays as it is down to its foot, and is extended down to twice that.
+  // The axis stays as it is down to its foot, and is extended down to twice that.
   spec pence_to_foot = -@low * 100
   claim (result is none) == (loss.units > 2 * pence_to_foot)
   claim if loss.units <= pence_to_foot { result == self }

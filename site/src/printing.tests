@@ -52,7 +52,7 @@ test "nor does a printed settlement say that a side loses more than it can affor
   expect printout(tab) == before
 }
 
-test "nor does a printed chart show a line, by its words, its scale or where its labels go" {
+test "nor does a printed chart show a line, by its words, its axis or where its labels go" {
   set_time_limit(2m)
   tab = open_tab("/")
   tab.type(trade_slider, "6000")

@@ -9,7 +9,7 @@ figcaption { margin: 0 0 0.9rem; color: var(--muted-foreground) }
 h2 { color: var(--foreground) }
 
 .plot { position: relative; height: clamp(14rem, 30vh, 22rem); margin: var(--margins); cursor: ew-resize; touch-action: pan-y; user-select: none }
-.plot > * { position: absolute; pointer-events: none }
+.plot > :global(*) { position: absolute; pointer-events: none }
 svg { width: 100%; height: 100%; overflow: visible }
 polyline { fill: none; stroke: var(--tone); stroke-width: 1.5; stroke-linejoin: round; vector-effect: non-scaling-stroke }
 polyline.chosen { stroke-width: 3.5 }
@@ -26,23 +26,6 @@ polygon { fill: var(--hill) }
 .debt-zone { container-type: inline-size; height: 100%; border-right: 1px solid var(--debt); background: var(--hatching); text-align: center }
 .debt-zone span { font-size: 0.75rem; font-weight: 700; color: var(--debt) }
 @container (width < 3rem) { .debt-zone span { display: none } }
-
-/* The label shrinks on a narrow chart, so that the longest amount keeps to one line. */
-.loss-line { container-type: inline-size; width: 100%; margin-top: -1px; border-top: 2px dashed var(--debt) }
-.affords { font-size: 0.75rem; font-weight: 600; color: var(--debt) }
-p.affords { padding-top: 0.3rem; text-align: center; text-wrap: balance }
-
-.loss-line span {
-  position: absolute;
-  inset: 0.3rem 0 auto auto;
-  z-index: 1;
-  font-size: min(0.75rem, 5.8cqi);
-  line-height: 0.9rem;
-  white-space: nowrap;
-  background: color-mix(in srgb, var(--card) 85%, transparent);
-}
-
-.loss-line.over span { inset-block: auto calc(0.3rem + 2px) }
 
 .cursor { height: 100%; border-left: 1px dashed var(--foreground) }
 .dot, .even, .reading { position: absolute; width: 0.8rem; height: 0.8rem; border-radius: 50%; translate: -50% -50% }

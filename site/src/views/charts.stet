@@ -3,14 +3,15 @@
 // The lines are in an SVG of 100 by 100 that's stretched to fit. Words and dots are HTML, placed by
 // the same percentages, so they keep their size and shape on any screen.
 import ../axis { Axis }
-import ../chart_labels { Band, place_cursor_label, place_line_label, under_the_chart }
+import ../chart_labels { Band, place_cursor_label }
 import ../desk
 import ../haggling
-import ../numbers { about, pounds }
+import ../numbers { about }
 import ../rules/deal { Deal, DealId, Term }
-import ../rules/money { Amount, Pounds }
+import ../rules/money { Pounds }
 import ../rules/run { Run, Sales, Side }
 import ../rules/settlement { outcome }
+import ./loss_lines { DrawnLine, FarOffLine, LossLine, fit_loss_line }
 import ./pressing { Pressable }
 
 // `profits` has one for each percentage of the seats, from 0 to 100.
@@ -37,8 +38,8 @@ fn svg_points(depths: [F64]) -> Text {
   pairs.join(" ")
 }
 
-fn Curve.points(self, heights: Axis) -> Text {
-  svg_points(@profits.map(amount => heights.depth_of(amount)))
+fn Curve.points(self, axis: Axis) -> Text {
+  svg_points(@profits.map(amount => axis.depth_of(amount)))
 }
 
 pub view Charts() {
@@ -59,82 +60,62 @@ pub view Charts() {
 view Chart(side: Side) {
   live curves = desk.deals.map(deal => curve_of(deal, desk.run, side))
   live before_trade = curve_of(Deal { ..desk.deal, terms: haggling.start }, desk.run, side)
-  live heights = Axis.covering(@before_trade.profits + @curves.flat_map(curve => curve.profits))
-  live most_loss = desk.red_lines.of(side).most_loss
+  live curves_axis = Axis.covering(@before_trade.profits + @curves.flat_map(curve => curve.profits))
+  live (axis, line) = fit_loss_line(@curves_axis, desk.red_lines.of(side).most_loss)
+  live is_private = @line != :blank
 
   <figure class="chart-{side.name}">
     <figcaption>
       <h2>"{side.label}’s profit"</h2>
       <small>"after {about(desk.run.costs_of(side))} of its own costs"</small>
     </figcaption>
-    <div class.private={@most_loss is not none}>
-      <Drawing
-        side={side}
-        curves={@curves}
-        before_trade={@before_trade}
-        heights={@heights}
-        most_loss={@most_loss}
-      />
+    <div class.private={@is_private}>
+      <Drawing side={side} curves={@curves} before_trade={@before_trade} axis={@axis} line={@line}/>
     </div>
-    // Even the scale would give a red line away, so paper gets a drawing that knows of none.
-    if @most_loss is not none {
+    // Even the axis would give a red line away, so paper gets a drawing that knows of none.
+    if @is_private {
       <div class="on-paper">
-        <Drawing side={side} curves={@curves} before_trade={@before_trade} heights={@heights}/>
+        <Drawing side={side} curves={@curves} before_trade={@before_trade} axis={@curves_axis}/>
       </div>
     }
   </figure>
 }
 
-// `heights` is the scale that the curves alone need.
 view Drawing(
   side: Side,
   curves: List<Curve>,
   before_trade: Curve,
-  heights: Axis,
-  most_loss: Amount? = none,
+  axis: Axis,
+  line: LossLine = :blank,
 ) {
-  live with_line = if most_loss is some(most) { heights.taking_in(most) } else { none }
-  live scale = @with_line else heights
   live amount = profit(desk.deal.terms, desk.run, side, desk.sales)
-  live line = if most_loss is some(most) and @with_line is not none {
-    place_line_label(@scale.depth_of(-most), @scale.depth_of(@amount))
-  } else {
-    none
-  }
-
-  live taken = if most_loss is none { none } else { @line?.line_band() else under_the_chart }
+  live dot = axis.depth_of(@amount)
 
   <Plot label="{side.label}’s profit by audience, under each saved deal">
-    <Grid heights={@scale}/>
+    <Grid axis={axis}/>
     if side == :company { <DebtZone/> }
     <svg viewBox="0 0 100 100" preserveAspectRatio="none" aria-hidden="true">
       <ForecastHill/>
       if haggling.has_moved {
-        <polyline class="before-trade" points={before_trade.points(@scale)}/>
+        <polyline class="before-trade" points={before_trade.points(axis)}/>
       }
       // The chosen deal is drawn last, so that it's on top.
       for curve in curves.sorted_by(it => it.deal == desk.deal.id) key curve.deal {
         <polyline
           class="deal-{curve.deal}"
           class.chosen={curve.deal == desk.deal.id}
-          points={curve.points(@scale)}
+          points={curve.points(axis)}
         />
       }
     </svg>
-    if most_loss is some(most) and @line is some(line) {
-      <div class="loss-line" class.over={not line.is_below} style.top="{line.from}%">
-        <span class="affords">"Can afford to lose {pounds(most)}"</span>
-      </div>
-    }
-    <BreakEvenDot side={side} heights={@scale}/>
-    <Cursor side={side} heights={@scale} amount={@amount} taken={@taken}/>
+    <DrawnLine line={line} dot={@dot}/>
+    <BreakEvenDot side={side} axis={axis}/>
+    <Cursor side={side} axis={axis} amount={@amount} taken={line.words_band(@dot)}/>
   </Plot>
   <div class="audiences" aria-hidden="true">
     for label in ["Empty", "25%", "Half full", "75%", "Sellout"] { <span>{label}</span> }
   </div>
-  if most_loss is some(most) and @line is none {
-    <p class="affords">"Can afford to lose {pounds(most)}, below this chart"</p>
-  }
+  <FarOffLine line={line}/>
 }
 
 view Plot(label: Str, children: view()) {
@@ -156,10 +137,10 @@ view Plot(label: Str, children: view()) {
   </Pressable>
 }
 
-view Grid(heights: Axis) {
-  for i, tick in heights.ticks() key i {
-    <div class="tick" class.zero={tick == 0} style.top="{heights.depth_of(tick)}%">
-      <span>{heights.label(tick)}</span>
+view Grid(axis: Axis) {
+  for i, tick in axis.ticks() key i {
+    <div class="tick" class.zero={tick == 0} style.top="{axis.depth_of(tick)}%">
+      <span>{axis.label(tick)}</span>
     </div>
   }
 }
@@ -183,7 +164,7 @@ view ForecastHill() {
   <polygon points="0,100 {svg_points(depths)} 100,100"/>
 }
 
-view BreakEvenDot(side: Side, heights: Axis) {
+view BreakEvenDot(side: Side, axis: Axis) {
   needed = if side == :company {
     desk.turning_points.company_even
   } else {
@@ -194,12 +175,12 @@ view BreakEvenDot(side: Side, heights: Axis) {
 
   // A side that's covered by an empty house never crosses the line.
   if tickets > 0 {
-    <div class="even" style.left="{across(tickets)}%" style.top="{heights.depth_of(0)}%"></div>
+    <div class="even" style.left="{across(tickets)}%" style.top="{axis.depth_of(0)}%"></div>
   }
 }
 
 // Its label keeps out of what's `taken`.
-view Cursor(side: Side, heights: Axis, amount: Pounds, taken: Band?) {
+view Cursor(side: Side, axis: Axis, amount: Pounds, taken: Band?) {
   owed = if side == :company {
     outcome(desk.deal.terms, desk.run.costs, desk.sales).debt()
   } else {
@@ -207,7 +188,7 @@ view Cursor(side: Side, heights: Axis, amount: Pounds, taken: Band?) {
   }
 
   is_flipped = across(desk.audience) < 30.0
-  label = place_cursor_label(heights.depth_of(amount), is_flipped, taken)
+  label = place_cursor_label(axis.depth_of(amount), is_flipped, taken)
 
   <div
     class="cursor"
@@ -216,7 +197,7 @@ view Cursor(side: Side, heights: Axis, amount: Pounds, taken: Band?) {
     class.debt={owed > 0}
     style.left="{across(desk.audience)}%"
   >
-    <div class="dot" style.top="{heights.depth_of(amount)}%"></div>
+    <div class="dot" style.top="{axis.depth_of(amount)}%"></div>
     <div class="reading" style.top="{label.from}%">
       <b>
         {about(amount)} if owed > 0 { <small>"Owes {about(owed)}"</small> }

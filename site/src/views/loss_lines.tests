@@ -41,7 +41,7 @@ test "each side's line is on its own chart, and is labelled with pence if there 
   expect shown(tab, :company).words == ["Can afford to lose £8,998.99"]
 }
 
-test "a scale is extended down to twice its foot, and beyond that there's a sentence" {
+test "an axis is extended down to twice its foot, and beyond that there's a sentence" {
   tab = open_tab("/")
   at_first = tab.attribute(css(".chart-venue .chosen"), "points")
   far = Shown { ..venue_at_first, words: ["Can afford to lose £20,000.01, below this chart"] }
@@ -80,7 +80,7 @@ test "an edit that deepens the curves brings a far-off line onto the chart" {
   expect shown(tab, :venue).words == ["Can afford to lose £6,000.01, below this chart"]
 }
 
-test "a line keeps its amount when a slide changes the scale, and when that's undone" {
+test "a line keeps its amount when a slide changes the axis, and when that's undone" {
   tab = open_deal(offer())
   set_line(tab, :company_loss, "4000")
   at_first = with_line(Shown { foot: "−£6k", top: "£4k" }, "80", "£4,000")
@@ -93,7 +93,7 @@ test "a line keeps its amount when a slide changes the scale, and when that's un
 
 fn middle(box: BoundingBox) -> F64 { box.y + box.height / 2.0 }
 
-test "on an extended scale, the line, the curves and the dots are all where the ticks say" {
+test "on an extended axis, the line, the curves and the dots are all where the ticks say" {
   set_time_limit(2m)
   tab = open_tab("/")
   tab.resize(each(340, 1400), 800)
