@@ -3,6 +3,7 @@ import ../page_helpers { offer, open_deal, open_plan, recovery_before_guarantee,
 import ../rules/fixtures { guarantee, numbered, small_run }
 import ../rules/forecast { Forecast }
 import ../rules/plan { Plan }
+import ../rules/run { Run }
 
 with test_tabs
 
