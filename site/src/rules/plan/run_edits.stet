@@ -46,6 +46,12 @@ pub fn Plan.remove_cost(edit self, id: Id) {
   }
 
   costs = @run.costs.filter(cost => cost.id != id)
+
+  // Every recovery named a cost before, so the only strays now are this one's.
+  prove every _, terms in @trades {
+    without_strays(terms, costs) == terms.filter(term => not term.recovers(id))
+  }
+
   @deals = @deals.map(deal => deal_without_strays(deal, costs))
   @trades = Map.of(@trades.keys(), deal => (deal, without_strays(@trades[deal], costs)))
   @run.costs = costs
