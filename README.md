@@ -69,7 +69,7 @@ The brief leaves these rules open, so check them against your contract.
 
 ### Typing, pressing and swiping
 
-- A typed figure is saved when you press Enter, leave its field, or press, drag or tap a slider or a chart. It counts before that press does.
+- A typed figure is saved when you press Enter, leave its field, or press, drag or tap a slider or a chart. It counts before that press does. A mouse's click still reaches a button that the figure moves, but a finger's tap, or a click on a term's handle, may have to be made again.
 - A number is saved as it plainly reads, or refused. It may have at most two decimals, so 7.500 is refused. Commas are taken only where the first group has one to three digits and doesn't begin with 0, and each later group has three. So 7,500 is taken, and 0,500 and 7500,000 aren't.
 - A slider or a chart follows the mouse's main button, a finger that taps it, and a finger that goes more than 10 pixels, further sideways than up or down. A touch that stops the page gliding isn't a tap.
 - A swipe up or down only scrolls, wherever it starts, and a half-typed figure goes on waiting. So to move a term with a finger, hold its handle for a moment and then drag it, or tap the handle and then the term's new place.

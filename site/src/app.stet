@@ -1,4 +1,5 @@
 // Compares the deals that a fringe venue and a visiting company might strike.
+import browser
 import widgets/dialog
 import widgets/shortcuts
 import widgets/tabs
@@ -13,6 +14,7 @@ import ./views/deal_bar { DealBar }
 import ./views/editor { Editor }
 import ./views/headlines { Headlines }
 import ./views/masthead { Masthead }
+import ./views/pressing { keep_clicks }
 import ./views/sharing { BrowserCopier, Copier, LinkOpener }
 import ./views/statement { Statement }
 import ./views/trade_panel { TradePanel }
@@ -36,7 +38,7 @@ view Page() {
     }
   }
 
-  <div class="app" on.keydown={press(event)}>
+  <div class="app" on.keydown={press(event)} on.mount={keep_clicks(element)}>
     <Masthead/>
     <main>
       if desk.is_unreadable {

@@ -3,7 +3,7 @@ import json
 import random
 import test_tabs { BrowserTab, css, role }
 import ./gestures { Control, Gesture, open_sample, perform, state_of }
-import ./page_helpers { first_offer, terms_shown }
+import ./page_helpers { deal_names, first_offer, terms_shown, trade_slider, traded_offer }
 import ./sample { sample_plan }
 
 with test_tabs
@@ -66,6 +66,46 @@ test "an audience that's pressed comes after one that's typed, and stays" {
   perform(tab, :press, each(:audience, :company_chart, :venue_chart), 0.75)
   tab.click(css("h1"))
   expect tab.has_text(css(".statement hgroup"), "· 75% full")
+}
+
+test "a click reaches a button that the typed figure moves away, unless the mouse is dragged off" {
+  set_time_limit(2m)
+  (tab, is_dragged_off) = (open_sample(), each(false, true))
+  tab.resize(1400, 3000)
+  button = role(:button, "Company’s worst result")
+  top = tab.bounding_box(button).y
+
+  // With nobody in the house, a notice of the debt makes the settlement taller.
+  tab.type(role(:field, "Tickets sold"), "0")
+  tab.point_at(button, 10.0, 10.0)
+  tab.pointer_down()
+  expect tab.bounding_box(button).y > top + 40.0
+  if is_dragged_off { tab.point_at(css("h1"), 10.0, 10.0) }
+  tab.pointer_up()
+  expect tab.is_visible("The company owes £7,000.00.")
+  expect tab.texts(css(".risk-table .deal-name"))[0]
+    == if is_dragged_off { "Venue’s offer" } else { "Flat hire" }
+}
+
+test "but not one that the typed figure takes away" {
+  tab = open_sample()
+  tab.type(trade_slider, "3000")
+  tab.type("First percentage", "35")
+  tab.hover("Save as a new deal")
+  tab.pointer_down()
+  tab.pointer_up()
+  expect terms_shown(tab) == "4.8% fee, £3,000 at 35% then 36.14%" and deal_names(tab).size == 3
+}
+
+test "nor does a term change places when the typed figure moves its handle" {
+  tab = open_sample()
+  tab.resize(420, 5000)
+  before = tab.texts(css(".term h3"))
+  tab.type("Guarantee to trade", "3000")
+  tab.hover("Move Guarantee")
+  tab.pointer_down()
+  tab.pointer_up()
+  expect terms_shown(tab) == traded_offer and tab.texts(css(".term h3")) == before
 }
 
 data Typing { part: Text, field: Text, text: Text }

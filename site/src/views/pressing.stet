@@ -1,5 +1,5 @@
-// Tells a press on a slider, a chart or a term's handle from a finger that's only scrolling the
-// page.
+// What a press does. On a slider, a chart or a term's handle, it has to be told from a finger that's
+// only scrolling the page.
 //
 // A figure that's half typed counts before a press does. Stet saves it before a mouse's
 // `on.pointerdown`. A finger may yet be scrolling, so there it's saved by `take_hold`.
@@ -7,6 +7,8 @@ import browser
 
 // How many pixels a finger may wander and still be tapping.
 const wobble = 10.0
+
+fn field_being_typed_in() -> HTMLElement? { document.query_selector("input:focus:not([type=range])")?.as<HTMLElement>() }
 
 // A mouse is pressing from the start. A finger has only landed, until it lifts or moves.
 type Stage = idle | landed(x: F64, y: F64) | tapped(PointerEvent) | pressing | scrolling
@@ -25,7 +27,7 @@ pub helper press(on.tap: PointerEvent, on.drag: PointerEvent, on.release: Pointe
 
   // The field reports its figure once the running handler has ended.
   fn take_hold(stage: Stage) {
-    if document.query_selector("input:focus:not([type=range])") is some(field) { field.blur() }
+    if field_being_typed_in() is some(field) { field.blur() }
     @stage = stage
   }
 
@@ -97,6 +99,39 @@ pub view Pressable(press: press, children: view(), ...div) {
   >
     children()
   </div>
+}
+
+// A button that a mouse pressed while a field was being typed in, and where on the screen.
+data HeldButton { button: HTMLElement, x: F64, y: F64 }
+
+var held: HeldButton? = none
+
+// Pressing a button saves a typed figure too, which can move the button from under the mouse before
+// that lets go. The browser then drops the click, so this makes it.
+pub fn keep_clicks(page: HTMLElement) {
+  page.on_pointerdown(event => @held = button_held_by(event), capture: true)
+  page.on_pointerup(event => finish_click(event), capture: true)
+}
+
+fn button_held_by(event: browser.PointerEvent) -> HeldButton? {
+  if event.pointer_type != "mouse" or event.button != 0 { return none }
+  _ = try field_being_typed_in()
+
+  // A term's handle follows the mouse by itself, and would take a click for a drop.
+  target = try event.target?.as<browser.Element>()
+  button = try target.closest("button:not(.sortable-handle)")?.as<HTMLElement>()
+  HeldButton { button, x: event.client_x, y: event.client_y }
+}
+
+action finish_click(event: browser.PointerEvent) {
+  overlap if running
+
+  HeldButton { button, x, y } = @held.take() else return
+  box = button.get_bounding_client_rect()
+  has_gone = box.width == 0.0
+  has_moved_off = not (box.left <= x <= box.right and box.top <= y <= box.bottom)
+  is_still = max((event.client_x - x).abs(), (event.client_y - y).abs()) <= wobble
+  if has_moved_off and is_still and not has_gone { await button.click() }
 }
 
 // A term is dragged up and down, as a swipe is, so a finger has to hold its handle this long first.
