@@ -1,5 +1,5 @@
-// What a press does. On a slider, a chart or a term's handle, it has to be told from a finger that's
-// only scrolling the page.
+// What a press does. On a slider, a chart or a term's handle, it has to be told from a finger
+// that's only scrolling the page.
 //
 // A figure that's half typed counts before a press does. Stet saves it before a mouse's
 // `on.pointerdown`. A finger may yet be scrolling, so there it's saved by `take_hold`.
@@ -8,7 +8,9 @@ import browser
 // How many pixels a finger may wander and still be tapping.
 const wobble = 10.0
 
-fn field_being_typed_in() -> HTMLElement? { document.query_selector("input:focus:not([type=range])")?.as<HTMLElement>() }
+fn field_being_typed_in() -> HTMLElement? {
+  document.query_selector("input:focus:not([type=range])")?.as<HTMLElement>()
+}
 
 // A mouse is pressing from the start. A finger has only landed, until it lifts or moves.
 type Stage = idle | landed(x: F64, y: F64) | tapped(PointerEvent) | pressing | scrolling
@@ -101,8 +103,8 @@ pub view Pressable(press: press, children: view(), ...div) {
   </div>
 }
 
-// A button that a mouse pressed while a field was being typed in, and where on the screen.
-data HeldButton { button: HTMLElement, x: F64, y: F64 }
+// A button that a mouse pressed while a field was being typed in.
+data HeldButton { button: HTMLElement, down: browser.PointerEvent }
 
 var held: HeldButton? = none
 
@@ -120,14 +122,17 @@ fn button_held_by(event: browser.PointerEvent) -> HeldButton? {
   // A term's handle follows the mouse by itself, and would take a click for a drop.
   target = try event.target?.as<browser.Element>()
   button = try target.closest("button:not(.sortable-handle)")?.as<HTMLElement>()
-  HeldButton { button, x: event.client_x, y: event.client_y }
+  HeldButton { button, down: event }
 }
 
 action finish_click(event: browser.PointerEvent) {
   overlap if running
 
-  HeldButton { button, x, y } = @held.take() else return
-  box = button.get_bounding_client_rect()
+  HeldButton { button, down } = @held.take() else return
+
+  // An ordinary click ends here. Measuring it would move most of the page's tests to Chromium.
+  if button.contains(event.target?.as<Node>()) { return }
+  (x, y, box) = (down.client_x, down.client_y, button.get_bounding_client_rect())
   has_gone = box.width == 0.0
   has_moved_off = not (box.left <= x <= box.right and box.top <= y <= box.bottom)
   is_still = max((event.client_x - x).abs(), (event.client_y - y).abs()) <= wobble
