@@ -104,39 +104,34 @@ pub view Pressable(press: press, children: view(), ...div) {
 }
 
 // A button that a mouse pressed while a field was being typed in.
-data HeldButton { button: HTMLElement, down: browser.PointerEvent }
+data HeldButton { button: browser.Element, down: browser.PointerEvent }
 
 var held: HeldButton? = none
 
 // Pressing a button saves a typed figure too, which can move the button from under the mouse before
-// that lets go. The browser then drops the click, so this makes it.
+// that lets go. So the button captures the mouse, and gets its click wherever it has gone.
 pub fn keep_clicks(page: HTMLElement) {
-  page.on_pointerdown(event => @held = button_held_by(event), capture: true)
-  page.on_pointerup(event => finish_click(event), capture: true)
+  page.on_pointerdown(event => hold_button(event), capture: true)
+  page.on_pointermove(event => let_go_if_dragged(event), capture: true)
+  page.on_pointerup(_ => @held = none, capture: true)
 }
 
-fn button_held_by(event: browser.PointerEvent) -> HeldButton? {
-  if event.pointer_type != "mouse" or event.button != 0 { return none }
-  _ = try field_being_typed_in()
+fn hold_button(down: browser.PointerEvent) {
+  if down.pointer_type != "mouse" or down.button != 0 or field_being_typed_in() is none { return }
 
-  // A term's handle follows the mouse by itself, and would take a click for a drop.
-  target = try event.target?.as<browser.Element>()
-  button = try target.closest("button:not(.sortable-handle)")?.as<HTMLElement>()
-  HeldButton { button, down: event }
+  // A term's handle follows the mouse by itself.
+  button = down.target?.as<browser.Element>()?.closest("button:not(.sortable-handle)") else return
+  button.set_pointer_capture(down.pointer_id)
+  @held = HeldButton { button, down }
 }
 
-action finish_click(event: browser.PointerEvent) {
-  overlap if running
-
-  HeldButton { button, down } = @held.take() else return
-
-  // An ordinary click ends here. Measuring it would move most of the page's tests to Chromium.
-  if button.contains(event.target?.as<Node>()) { return }
-  (x, y, box) = (down.client_x, down.client_y, button.get_bounding_client_rect())
-  has_gone = box.width == 0.0
-  has_moved_off = not (box.left <= x <= box.right and box.top <= y <= box.bottom)
-  is_still = max((event.client_x - x).abs(), (event.client_y - y).abs()) <= wobble
-  if has_moved_off and is_still and not has_gone { await button.click() }
+// Dragging off a button still calls off its click.
+fn let_go_if_dragged(move: browser.PointerEvent) {
+  HeldButton { button, down } = copy @held else return
+  distance = max((move.client_x - down.client_x).abs(), (move.client_y - down.client_y).abs())
+  if move.pointer_id != down.pointer_id or distance <= wobble { return }
+  button.release_pointer_capture(down.pointer_id)
+  @held = none
 }
 
 // A term is dragged up and down, as a swipe is, so a finger has to hold its handle this long first.
